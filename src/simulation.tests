@@ -1,0 +1,156 @@
+import ./fixtures { batch, chain }
+
+fn honest(comment: Str) -> Role { :honest(batch(comment)) }
+fn listed(comment: Str) -> Entry { :batch(batch(comment)) }
+
+// Offices 0 and 1 are honest, and 2, 3 and 4 collude. Returns the two honest lists.
+fn outnumbered(moves: [Move], rounds: Size = 4) -> List<ClosingList> {
+  var network = Network.new(30, 4, seed: each(0..3))
+  roles: List<Role> = [honest("a"), honest("b"), :colluder, :colluder, :colluder]
+  run(Plan { roles, rounds, moves }, edit network).filter_map(list => list)
+}
+
+// The list of an `outnumbered` run in which only office 2 may have announced anything.
+fn list_with(entry: Entry) -> ClosingList { [listed("a"), listed("b"), entry, :silent, :silent] }
+
+fn both_with(entry: Entry) -> List<ClosingList> { [list_with(entry), list_with(entry)] }
+
+test "silent colluders don't stop the honest offices" {
+  expect outnumbered([]) == both_with(:silent)
+}
+
+test "a sender who tells two offices different things is faulty in both lists" {
+  expect outnumbered([
+    Move { round: 1, to: [0], chain: chain(2, "x", [2]) },
+    Move { round: 1, to: [1], chain: chain(2, "y", [2]) },
+  ]) == both_with(:faulty)
+}
+
+test "a batch revealed to one office at the last moment reaches the other" {
+  reveal_late = Move { round: 3, to: [0], chain: chain(2, "x", [2, 3, 4]) }
+  expect outnumbered([reveal_late]) == both_with(listed("x"))
+
+  // This is why there have to be more rounds than colluders.
+  expect outnumbered([reveal_late], rounds: 3) == [list_with(listed("x")), list_with(:silent)]
+}
+
+test "a second batch revealed at the last moment makes its sender faulty in both lists" {
+  expect outnumbered([
+    Move { round: 1, to: [0, 1], chain: chain(2, "x", [2]) },
+    Move { round: 3, to: [1], chain: chain(2, "y", [2, 3, 4]) },
+  ]) == both_with(:faulty)
+}
+
+test "the colluders can't make a new chain that's good in the last round" {
+  for last_name in 0..=5 {
+    move = Move { round: 4, to: [0], chain: chain(2, "x", [2, 3, 4, last_name]) }
+    expect outnumbered([move]) == both_with(:silent)
+  }
+}
+
+test "an honest office can't be framed, even with a batch that it endorsed for another" {
+  move = Move { round: 3, to: [0, 1], chain: chain(0, each("x", "b"), [0, 2, 3, 4]) }
+  expect outnumbered([move]) == both_with(:silent)
+}
+
+// The textbook protocol, with no network, and no limit on the batches that an office relays.
+fn model(plan: Plan) -> List<ClosingList?> {
+  ids = List<Size>.filled_by(plan.roles.size, id => id)
+  honest_ids = ids.filter(id => plan.roles[id] is :honest(_))
+  var known = List<(Size, Size, Batch)>()
+  var endorsed = List<(Size, Size, Batch)>()
+  var fresh = List<(Size, Batch, List<Size>)>()
+  for id, role in plan.roles {
+    if role is :honest(own) {
+      known.push((id, id, own))
+      fresh.push((id, own, [id]))
+    }
+  }
+
+  for round in 1..=plan.rounds {
+    var sent = List<(List<Size>, Size, Batch, List<Size>)>()
+    for (sender, content, names) in replace(edit fresh, []) {
+      endorsed.push((names[names.size - 1], sender, content))
+      sent.push((honest_ids, sender, content, names))
+    }
+
+    for move in plan.moves.filter(move => move.round == round) {
+      said = move.chain.announcement
+      sent.push((move.to, said.sender, said.batch, move.chain.endorsers))
+    }
+
+    for (recipients, sender, content, names) in sent {
+      is_genuine = names.all(id => not honest_ids.has(id) or endorsed.has((id, sender, content)))
+      is_distinct = Set.of(names).size == names.size
+      if not (names.size >= round and names[0] == sender and is_distinct and is_genuine) {
+        continue
+      }
+
+      for to in recipients {
+        if honest_ids.has(to) and not known.has((to, sender, content)) {
+          known.push((to, sender, content))
+          fresh.push((sender, content, names + [to]))
+        }
+      }
+    }
+  }
+
+  ids.map(id => if honest_ids.has(id) {
+    ids.map(sender => match known.filter(fact => fact.0 == id and fact.1 == sender)[..] {
+      [] => Entry.silent
+      [only] => Entry.batch(only.2)
+      else => Entry.faulty
+    })
+  } else {
+    none
+  })
+}
+
+// With five offices and three batches, generated moves often build on each other.
+type Id = Int where 0 <= it < 5
+type Rounds = Int where 1 <= it <= 5
+type Word = parks | roads | trams
+
+// The chain names `length` offices in a circle from `first`, so most are well formed. The sender is
+// the first of them, unless `sender` is given, and `padding` adds any names at all.
+data Sketch {
+  round: Rounds,
+  to: List<Id>,
+  word: Word,
+  first: Id,
+  length: Rounds,
+  sender: Id?,
+  padding: Id?,
+}
+
+fn Sketch.move(self) -> Move {
+  var names = List<Size>.filled_by(@length, step => (@first + step) % 5)
+  if @padding is some(name) { names.push(name) }
+  Move {
+    round: @round,
+    to: @to.map(id => Size(id)),
+    chain: chain(@sender else @first, @word.name, names),
+  }
+}
+
+test "the lists match the textbook protocol's, and agree if there are enough rounds" (
+  words: [Word?; 5],
+  rounds: Rounds,
+  sketches: List<Sketch>,
+  loss: network.Percent,
+  seed: Int,
+) {
+  roles = words.map(word => if word is some(own) { honest(own.name) } else { Role.colluder })
+  plan = Plan { roles, rounds, moves: sketches.map(sketch => sketch.move()) }
+  var lossy = Network.new(loss, 3, seed)
+  lists = run(plan, edit lossy)
+  expect lists == model(plan)
+
+  honest_lists = lists.filter_map(list => list)
+  for list in honest_lists {
+    if rounds > words.count(word => word is none) { expect list == honest_lists[0] }
+    for id, word in words {
+      if word is some(own) { expect list[id] == listed(own.name) }
+    }
+  }
+}

@@ -1,0 +1,62 @@
+import ./fixtures { batch, chain }
+
+const two_offices =
+  `"offices": [{"name": "north", "comments": ["a"]}, {"name": "east", "tactic": "silent"}]`
+
+fn with_move(round: Int, to: Str) -> Text {
+  move = `"sender": "east", "comments": ["x"], "endorsers": ["east", "north"]`
+  "\{{two_offices}, \"moves\": [\{\"round\": {round}, \"to\": [\"{to}\"], {move}}]}"
+}
+
+fn problem(source: Str) -> Text {
+  _ = parse(source) catch e { return e.message }
+  "accepted"
+}
+
+test "names become ids, and there's a round for each office unless the file says otherwise" {
+  expect parse(with_move(2, "north")) == Scenario {
+    names: ["north", "east"],
+    plan: Plan {
+      roles: [:honest(batch("a")), :colluder],
+      rounds: 2,
+      moves: [Move { round: 2, to: [0], chain: chain(1, "x", [1, 0]) }],
+    },
+  }
+
+  expect parse("\{{two_offices}, \"rounds\": 7}").plan.rounds == 7
+}
+
+test "a scenario in which the offices might not agree is refused" {
+  expect problem("\{{two_offices}, \"rounds\": 1}") == "with 1 colluder, rounds must be at least 2"
+  expect problem(`{"offices": [{"name": "a"}], "rounds": 0}`)
+    == "with 0 colluders, rounds must be at least 1"
+  expect problem(`{"offices": []}`) == "there is no honest office"
+  expect problem(`{"offices": [{"name": "a", "tactic": "silent"}]}`) == "there is no honest office"
+}
+
+test "each office needs a printable name of its own" {
+  expect problem(`{"offices": [{"name": "a"}, {"name": "a"}]}`) == "two offices are named a"
+  expect problem("\{\"offices\": [\{\"name\": \"{each("", " ", `a\nb`)}\"}]}").contains("one line")
+}
+
+test "a move needs a colluder, a round that's played and offices that exist" {
+  expect problem(with_move(0, "north")) == "a move is in round 0, but the rounds are 1 to 2"
+  expect problem(with_move(3, "north")) == "a move is in round 3, but the rounds are 1 to 2"
+  expect problem(with_move(1, "west")) == "a move names west, which isn't an office"
+  expect problem(with_move(1, "north").replace(`, "tactic": "silent"`, ""))
+    == "there are moves, but no colluder to make them"
+}
+
+test "a misspelled field doesn't turn a colluder into an honest office" {
+  expect problem(`{"offices": [{"name": "a", "tactics": "silent"}]}`).contains("tactics")
+}
+
+test "a damaged file is read or refused, and never crashes the parser" (
+  position: u16,
+  new_byte: u8?,
+) {
+  var source = with_move(1, "north").into_bytes()
+  at = Int(position) % source.size
+  if new_byte is some(byte) { source[at] = byte } else { source.truncate(at) }
+  _ = parse(source) catch _ { return }
+}

@@ -1,0 +1,58 @@
+// Words the result of a simulation for a person to read.
+import ./network { Traffic }
+import ./offices { Entry }
+import ./scenario { Scenario }
+import ./simulation { ClosingList }
+
+pub fn heading(scenario: Scenario) -> Text {
+  Scenario { names, plan } = scenario
+  colluders = plan.roles.count(role => role is :colluder).with_noun("colluder", "colluders")
+  "{names.size.with_noun("office", "offices")}, {colluders}, {plan.rounds.with_noun("round", "rounds")}\n"
+}
+
+pub fn closing_list(owner: Str, list: ClosingList, names: [Text]) -> Text {
+  var text = "\nClosing list of {owner}\n"
+  for sender, entry in list { text.add("  {names[sender]}: {describe(entry)}") }
+  text
+}
+
+fn describe(entry: Entry) -> Text {
+  match entry {
+    :silent => "silent, no batch in time\n"
+    :faulty => "FAULTY, announced two batches\n"
+    :batch(batch) => {
+      var text = "{batch.size.with_noun("comment", "comments")}\n"
+      for comment in batch.value { text.add("    {quoted(comment)}\n") }
+      text
+    }
+  }
+}
+
+// Anyone can submit a comment, so one mustn't be able to pass for another line of the list, or
+// control the terminal. Different comments still print differently.
+fn quoted(comment: Str) -> Text {
+  var text = "\""
+  for c in comment.chars {
+    if c is '"' | '\\' {
+      text.push('\\')
+      text.push_char(c)
+    } else if c == '\n' {
+      text.add(`\n`)
+    } else if c.is_unsafe_to_print() {
+      text.add("\\u\{{Int(c).hex(4)}}")
+    } else {
+      text.push_char(c)
+    }
+  }
+
+  text + "\""
+}
+
+expect quoted("café \"a\\b\"") == `"café \"a\\b\""`
+expect quoted("a\n  b: FAULTY\t\u{1b}[2J\u{202e}") == `"a\n  b: FAULTY\u{0009}\u{001b}[2J\u{202e}"`
+
+pub fn traffic(counts: Traffic) -> Text {
+  packets = counts.packets.with_noun("packet", "packets")
+  retries = counts.retries.with_noun("retry", "retries")
+  "\nNetwork: {packets}, {retries}, {counts.duplicates.with_noun("duplicate", "duplicates")}\n"
+}

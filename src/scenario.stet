@@ -2,6 +2,7 @@
 import json { Json }
 import ./chains { Announcement, Chain, OfficeId }
 import ./simulation { Move, Plan, Role }
+import ./tactics { Tactic }
 
 // `names` has each office's name, by its id.
 pub data Scenario { names: List<Text>, plan: Plan }
@@ -18,8 +19,6 @@ data ScenarioFile is Json { offices: List<OfficeSpec>, rounds: Size?, moves: Lis
 
 // An office with a tactic is a colluder.
 data OfficeSpec is Json { name: Name, comments: List<Text> = [], tactic: Tactic? }
-
-type Tactic = silent
 
 data MoveSpec is Json {
   round: Int,
@@ -48,7 +47,13 @@ pub fn parse(source: [u8]) -> Scenario {
     fail Invalid { message: "there are moves, but no colluder to make them" }
   }
 
-  moves = file.moves.map(move => move.resolve(ids, rounds))
+  var moves = file.moves.map(move => move.resolve(ids, rounds))
+  for id, office in file.offices {
+    if office.tactic is some(tactic) {
+      moves.append(tactic.moves(id, Frozen.of(office.comments), roles))
+    }
+  }
+
   Scenario { names: ids.keys(), plan: Plan { roles, rounds, moves } }
 }
 

@@ -26,6 +26,11 @@ test "names become ids, and there's a round for each office unless the file says
   expect parse("\{{two_offices}, \"rounds\": 7}").plan.rounds == 7
 }
 
+test "a colluder's tactic becomes moves" {
+  source = `{"offices": [{"name": "a"}, {"name": "b", "comments": ["x"], "tactic": "selfish"}]}`
+  expect parse(source).plan.moves == [Move { round: 1, to: [0], chain: chain(1, "x", [1]) }]
+}
+
 test "a scenario in which the offices might not agree is refused" {
   expect problem("\{{two_offices}, \"rounds\": 1}") == "with 1 colluder, rounds must be at least 2"
   expect problem(`{"offices": [{"name": "a"}], "rounds": 0}`)

@@ -1,4 +1,4 @@
-// endorse FILE [--seed N] [--loss PERCENT] [--tries N]
+// endorse FILE [--seed N] [--loss PERCENT] [--tries N] [--trace]
 import cli
 import io
 import system
@@ -13,6 +13,7 @@ data Options {
   seed: Int = 1,               // chooses the network's losses and the order of arrival
   loss: network.Percent = 20,  // the percent of packets and acknowledgments that are lost
   tries: network.Tries = 4,    // how many times a packet can be sent in a round
+  trace: Bool,                 // also print each chain that an honest office accepts or refuses
 }
 
 Options is cli.Cli { file as "FILE", loss as "--loss PERCENT" }
@@ -24,10 +25,14 @@ fn read_scenario(file: cli.FileOrDash) -> Scenario {
 
 fn simulate_and_print(scene: Scenario, options: Options) {
   var links = Network.new(options.loss, options.tries, options.seed)
-  lists = simulation.run(scene.plan, edit links)
+  outcome = simulation.run(scene.plan, edit links)
   io.with_stdout(print => {
     print(report.heading(scene))
-    for id, list in lists {
+    if options.trace {
+      for event in outcome.events { print(report.event_line(event, scene.names)) }
+    }
+
+    for id, list in outcome.lists {
       if list is some(entries) {
         print(report.closing_list(scene.names[id], entries, scene.names))
       }

@@ -52,6 +52,19 @@ test "a seed repeats its run, and another seed changes only the traffic" with sc
   })
 }
 
+test "a trace shows what was accepted and refused, round by round" with scenarios {
+  late = `{"offices": [{"name": "a"}, {"name": "b", "tactic": "too_late"}, {"name": "c", "tactic": "last_moment"}]}`
+  with_tool(() => {
+    lines = run_command("- --trace --loss 0", input: late).stdout.lines().map(line => Text(line))
+    expect lines.filter(line => line.starts_with("round ")).sorted() == [
+      "round 2: a accepts 0 comments from c [c > b]",
+      "round 3: a refuses 0 comments from b [b > c > a]: it has a forged endorsement",
+      "round 3: a refuses 0 comments from b [b > c > b]: it names an endorser twice",
+      "round 3: a refuses 0 comments from b [b > c]: it has too few endorsers for this round",
+    ]
+  })
+}
+
 test "a bad file or option prints no list, and exits with 2" with scenarios {
   with_tool(() => {
     expect run_command("x")

@@ -2,12 +2,25 @@
 import ./network { Traffic }
 import ./offices { Entry }
 import ./scenario { Scenario }
-import ./simulation { ClosingList }
+import ./simulation { ClosingList, Event }
 
 pub fn heading(scenario: Scenario) -> Text {
   Scenario { names, plan } = scenario
   colluders = plan.roles.count(role => role is :colluder).with_noun("colluder", "colluders")
   "{names.size.with_noun("office", "offices")}, {colluders}, {plan.rounds.with_noun("round", "rounds")}\n"
+}
+
+pub fn event_line(event: Event, names: [Text]) -> Text {
+  announcement = event.chain.announcement
+  comments = announcement.batch.size.with_noun("comment", "comments")
+  endorsers = event.chain.endorsers.map(id => names[id]).join(" > ")
+  subject = "{comments} from {names[announcement.sender]} [{endorsers}]"
+  action = match event.flaw {
+    none => "accepts {subject}"
+    some(flaw) => "refuses {subject}: {flaw.message}"
+  }
+
+  "round {event.round}: {names[event.office]} {action}\n"
 }
 
 pub fn closing_list(owner: Str, list: ClosingList, names: [Text]) -> Text {

@@ -1,5 +1,5 @@
 // Runs the honest offices against the colluders, round by round, over a simulated network.
-import ./chains { Batch, Chain, OfficeId, Registry }
+import ./chains { Batch, Chain, Flaw, OfficeId, Registry }
 import ./network { Network }
 import ./offices { Entry, Office }
 
@@ -16,20 +16,25 @@ pub data Plan { roles: List<Role>, rounds: Size, moves: List<Move> }
 // An entry for each sender, by its id.
 pub type ClosingList = List<Entry>
 
+// An honest office accepted a chain, or refused it for a flaw. Old news isn't recorded.
+pub data Event { round: Size, office: OfficeId, chain: Chain, flaw: Flaw? }
+
+// `lists` has each office's closing list, or none for a colluder.
+pub data Outcome { lists: List<ClosingList?>, events: List<Event> }
+
 // All that one office sends to another in one round.
 data Packet { to: OfficeId, chains: Frozen<List<Chain>> }
 
 // A colluder follows no rules and keeps no state, so it has none in `offices`.
-type City { offices: List<Office?>, registry: Registry, round: Size }
+type City { offices: List<Office?>, registry: Registry, round: Size, events: List<Event> = [] }
 
-// Returns each office's closing list, or none for a colluder.
-pub fn run(plan: Plan, edit network: Network) -> List<ClosingList?> {
+pub fn run(plan: Plan, edit network: Network) -> Outcome {
   var city = City.new(plan.roles)
   for round in 1..=plan.rounds {
     city.play_round(plan.moves.filter(move => move.round == round), edit network)
   }
 
-  city.closing_lists()
+  Outcome { lists: city.closing_lists(), events: city.events }
 }
 
 fn City.new(roles: [Role]) -> City {
@@ -91,7 +96,15 @@ fn address(relays: [Frozen<List<Chain>>]) -> List<Packet> {
 
 fn City.deliver(edit self, packet: Packet) {
   if edit @offices[packet.to] is some(office) {
-    for chain in packet.chains.value { _ = office.receive(chain, @registry) }
+    for chain in packet.chains.value {
+      flaw: Flaw? = match office.receive(chain, @registry) {
+        :ignored => continue
+        :accepted => none
+        :refused(reason) => reason
+      }
+
+      @events.push(Event { round: @round, office: packet.to, chain, flaw })
+    }
   }
 }
 

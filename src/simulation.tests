@@ -7,7 +7,7 @@ fn listed(comment: Str) -> Entry { :batch(batch(comment)) }
 fn outnumbered(moves: [Move], rounds: Size = 4) -> List<ClosingList> {
   var network = Network.new(30, 4, seed: each(0..3))
   roles: List<Role> = [honest("a"), honest("b"), :colluder, :colluder, :colluder]
-  run(Plan { roles, rounds, moves }, edit network).filter_map(list => list)
+  run(Plan { roles, rounds, moves }, edit network).lists.filter_map(list => list)
 }
 
 // The list of an `outnumbered` run in which only office 2 may have announced anything.
@@ -143,8 +143,12 @@ test "the lists match the textbook protocol's, and agree if there are enough rou
   roles = words.map(word => if word is some(own) { honest(own.name) } else { Role.colluder })
   plan = Plan { roles, rounds, moves: sketches.map(sketch => sketch.move()) }
   var lossy = Network.new(loss, 3, seed)
-  lists = run(plan, edit lossy)
+  Outcome { lists, events } = run(plan, edit lossy)
   expect lists == model(plan)
+  for event in events.filter(event => event.flaw is none) {
+    expect Set.of(event.chain.endorsers).size >= event.round
+    expect event.chain.endorsers[0] == event.chain.announcement.sender
+  }
 
   honest_lists = lists.filter_map(list => list)
   for list in honest_lists {

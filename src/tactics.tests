@@ -26,7 +26,7 @@ test "each mix of tactics ends as it should, in the fewest rounds allowed" {
     :batch(batch("b")),
     entry_after(tactics[2]),
   ]
-  lists = simulation.run(Plan { roles: roles(), rounds: 4, moves }, edit links)
+  lists = simulation.run(Plan { roles: roles(), rounds: 4, moves }, edit links).lists
   expect lists == [none, some(list), none, some(list), none]
 }
 

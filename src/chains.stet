@@ -17,8 +17,23 @@ pub data Chain { announcement: Announcement, endorsers: List<OfficeId> }
 // Stands in for unforgeable signatures, by remembering who really endorsed what.
 pub type Registry { endorsers: Map<Announcement, Set<OfficeId>> = Map() }
 
+pub spec fn Registry.is_empty(self) -> Bool {
+  every office: OfficeId, announcement: Announcement { not @has(office, announcement) }
+}
+
+// Whether this is `earlier` with nothing removed, and nothing added but in `endorser`'s name.
+pub spec fn Registry.is_after(self, earlier: Registry, endorser: OfficeId) -> Bool {
+  every office: OfficeId, announcement: Announcement {
+    if earlier.has(office, announcement) {
+      @has(office, announcement)
+    } else {
+      office == endorser or not @has(office, announcement)
+    }
+  }
+}
+
 pub fn Registry.new() -> Registry {
-  claim every office: OfficeId, announcement: Announcement { not result.has(office, announcement) }
+  claim result.is_empty()
 
   Registry {}
 }

@@ -1,5 +1,5 @@
 // Runs the honest offices against the colluders, round by round, over a simulated network.
-import ./chains { Batch, Chain, Flaw, OfficeId, Registry }
+import ./chains { Announcement, Batch, Chain, Flaw, OfficeId, Registry }
 import ./network { Network }
 import ./offices { Entry, Office }
 
@@ -26,7 +26,34 @@ pub data Outcome { lists: List<ClosingList?>, events: List<Event> }
 data Packet { to: OfficeId, chains: Frozen<List<Chain>> }
 
 // A colluder follows no rules and keeps no state, so it has none in `offices`.
-type City { offices: List<Office?>, registry: Registry, round: Size, events: List<Event> = [] }
+type City {
+  roles: List<Role>,
+  offices: List<Office?>,
+  registry: Registry,
+  round: Size,
+  events: List<Event> = [],
+}
+  claim are_seated(@offices, @roles)
+  claim every id in 0..@offices.size {
+    if @offices[id] is some(office) { office.round == @round }
+  }
+
+  // Nobody has endorsed anything in an honest office's name but that office.
+  claim every id in 0..@offices.size {
+    if @offices[id] is some(office) { office.is_sound(@registry) }
+  }
+
+// Whether there's an office for each honest role and no other, and it holds its own batch.
+spec fn are_seated(seats: [Office?], roles: [Role]) -> Bool {
+  seats.size == roles.size and every id in 0..roles.size {
+    match roles[id] {
+      :honest(batch) => seats[id] is some(office)
+        and office.id == id
+        and office.holds(Announcement { sender: id, batch })
+      :colluder => seats[id] is none
+    }
+  }
+}
 
 pub fn run(plan: Plan, edit network: Network) -> Outcome {
   var city = City.new(plan.roles)
@@ -38,12 +65,18 @@ pub fn run(plan: Plan, edit network: Network) -> Outcome {
 }
 
 fn City.new(roles: [Role]) -> City {
-  var offices = List<Office?>()
+  registry = Registry.new()
+  var seats = List<Office?>()
   for id, role in roles {
-    offices.push(if role is :honest(batch) { Office.new(id, batch) } else { none })
+    invariant are_seated(seats, roles[..id])
+    invariant every done in 0..id {
+      if seats[done] is some(office) { office.round == 0 and office.is_sound(registry) }
+    }
+
+    seats.push(if role is :honest(batch) { Office.new(id, batch) } else { none })
   }
 
-  City { offices, registry: Registry.new(), round: 0 }
+  City { roles, offices: seats, registry, round: 0 }
 }
 
 fn City.play_round(edit self, moves: [Move], edit network: Network) {
@@ -56,9 +89,7 @@ fn City.play_round(edit self, moves: [Move], edit network: Network) {
 fn City.collude(edit self, moves: [Move]) -> List<Packet> {
   var packets = List<Packet>()
   for move in moves {
-    for endorser in move.chain.endorsers {
-      if @is_colluder(endorser) { @registry.endorse(endorser, move.chain.announcement) }
-    }
+    for endorser in move.chain.endorsers { @endorse_if_colluder(endorser, move.chain.announcement) }
 
     chains = Frozen<List<Chain>>.of([move.chain])
     for to in move.to { packets.push(Packet { to, chains }) }
@@ -67,14 +98,42 @@ fn City.collude(edit self, moves: [Move]) -> List<Packet> {
   packets
 }
 
-fn City.is_colluder(self, id: OfficeId) -> Bool { id < @offices.size and @offices[id] is none }
+// The colluders hold their own keys and no others, so any other name stays a forgery.
+fn City.endorse_if_colluder(edit self, endorser: OfficeId, announcement: Announcement) {
+  if @roles.get(endorser) is some(:colluder) {
+    @registry.endorse(endorser, announcement)
+    prove every id in 0..@offices.size {
+      if @offices[id] is some(office) { office.is_sound(@registry) }
+    } by {
+      if @offices[id] is some(office) {
+        offices.stays_sound(office, old @registry, @registry, endorser)
+      }
+    }
+  }
+}
 
 // Returns the chains that each office relays in the new round.
 fn City.start_round(edit self) -> List<Frozen<List<Chain>>> {
   @round += 1
   var relays = List<Frozen<List<Chain>>>()
   for id in 0..@offices.size {
+    invariant are_seated(@offices, @roles)
+    invariant every other in 0..@offices.size {
+      if @offices[other] is some(office) {
+        office.is_sound(@registry) and office.round == if other < id { @round } else { @round - 1 }
+      }
+    }
+
+    spec before = @registry
     chains = if edit @offices[id] is some(office) { office.start_round(edit @registry) } else { [] }
+    prove every other in 0..@offices.size {
+      if @offices[other] is some(office) { office.is_sound(@registry) }
+    } by {
+      if other != id and @offices[other] is some(office) {
+        offices.stays_sound(office, before, @registry, id)
+      }
+    }
+
     relays.push(Frozen.of(chains))
   }
 
@@ -97,6 +156,11 @@ fn address(relays: [Frozen<List<Chain>>]) -> List<Packet> {
 fn City.deliver(edit self, packet: Packet) {
   if edit @offices[packet.to] is some(office) {
     for chain in packet.chains.value {
+      invariant office.id == packet.to and office.round == @round and office.is_sound(@registry)
+      invariant if @roles[packet.to] is :honest(batch) {
+        office.holds(Announcement { sender: packet.to, batch })
+      }
+
       flaw: Flaw? = match office.receive(chain, @registry) {
         :ignored => continue
         :accepted => none

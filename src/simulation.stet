@@ -55,9 +55,45 @@ spec fn are_seated(seats: [Office?], roles: [Role]) -> Bool {
   }
 }
 
+// Whether this office needs no word of the announcement. A colluder never does.
+spec fn is_informed(seat: Office?, announcement: Announcement) -> Bool {
+  if seat is some(office) { office.is_informed(announcement) } else { true }
+}
+
+// The heart of Dolev-Strong, which holds between rounds: whatever an honest office has endorsed,
+// every honest office has heard.
+spec fn City.is_settled(self) -> Bool {
+  every from in 0..@roles.size {
+    every announcement: Announcement {
+      if @roles[from] is :honest(_) and @registry.has(from, announcement) {
+        every to in 0..@roles.size { is_informed(@offices[to], announcement) }
+      }
+    }
+  }
+}
+
+// Whether this is the same city as `earlier`, and no office has forgotten anything since.
+spec fn City.follows(self, earlier: City) -> Bool {
+  @roles == earlier.roles and every id in 0..@roles.size {
+    every announcement: Announcement {
+      if is_informed(earlier.offices[id], announcement) { is_informed(@offices[id], announcement) }
+    }
+  }
+}
+
+// Whether the packet's addressee has heard all that the packet's valid chains announce.
+spec fn City.has_taken_in(self, packet: Packet) -> Bool {
+  packet.to < @offices.size and every chain in packet.chains.value {
+    if chain.is_valid(@round, @registry) { is_informed(@offices[packet.to], chain.announcement) }
+  }
+}
+
 pub fn run(plan: Plan, edit network: Network) -> Outcome {
   var city = City.new(plan.roles)
-  for round in 1..=plan.rounds {
+  while city.round < plan.rounds {
+    invariant city.roles == plan.roles and city.is_settled()
+
+    round = city.round + 1
     city.play_round(plan.moves.filter(move => move.round == round), edit network)
   }
 
@@ -65,6 +101,8 @@ pub fn run(plan: Plan, edit network: Network) -> Outcome {
 }
 
 fn City.new(roles: [Role]) -> City {
+  claim result.roles == roles and result.round == 0 and result.is_settled()
+
   registry = Registry.new()
   var seats = List<Office?>()
   for id, role in roles {
@@ -80,13 +118,39 @@ fn City.new(roles: [Role]) -> City {
 }
 
 fn City.play_round(edit self, moves: [Move], edit network: Network) {
+  proved require @is_settled()
+  claim @is_settled() and @roles == old @roles and @round == old @round + 1
+
   from_colluders = @collude(moves)
-  packets = address(@start_round()) + from_colluders
-  for number in network.carry(packets.size) { @deliver(packets[number]) }
+  relays = @start_round()
+  packets = address(relays) + from_colluders
+  @exchange(packets, edit network)
+
+  prove every from in 0..@roles.size {
+    every to in 0..@roles.size {
+      if to != from and relays[from].size > 0 { @has_taken_in(Packet { to, chains: relays[from] }) }
+    }
+  }
+}
+
+fn City.exchange(edit self, packets: [Packet], edit network: Network) {
+  claim every packet in packets { @has_taken_in(packet) }
+  claim @follows(old self) and @round == old @round and identical(@registry, old @registry)
+
+  arrivals = network.carry(packets.size)
+  for at, number in arrivals {
+    invariant every done in 0..at { @has_taken_in(packets[arrivals[done]]) }
+    invariant @follows(old self) and @round == old @round and identical(@registry, old @registry)
+
+    @deliver(packets[number])
+  }
 }
 
 // Endorses the chains in the colluders' names, and returns the packets that carry them.
 fn City.collude(edit self, moves: [Move]) -> List<Packet> {
+  proved require @is_settled()
+  claim @is_settled() and @roles == old @roles and @round == old @round
+
   var packets = List<Packet>()
   for move in moves {
     for endorser in move.chain.endorsers { @endorse_if_colluder(endorser, move.chain.announcement) }
@@ -100,6 +164,9 @@ fn City.collude(edit self, moves: [Move]) -> List<Packet> {
 
 // The colluders hold their own keys and no others, so any other name stays a forgery.
 fn City.endorse_if_colluder(edit self, endorser: OfficeId, announcement: Announcement) {
+  proved require @is_settled()
+  claim @is_settled() and @roles == old @roles and @round == old @round
+
   if @roles.get(endorser) is some(:colluder) {
     @registry.endorse(endorser, announcement)
     prove every id in 0..@offices.size {
@@ -112,12 +179,48 @@ fn City.endorse_if_colluder(edit self, endorser: OfficeId, announcement: Announc
   }
 }
 
+// Whether each endorsement that an office has made since `earlier` is in one of these valid chains.
+spec fn has_relayed(
+  id: OfficeId,
+  chains: [Chain],
+  round: Int,
+  earlier: Registry,
+  now: Registry,
+) -> Bool {
+  every announcement: Announcement {
+    if now.has(id, announcement) and not earlier.has(id, announcement) {
+      any chain in chains {
+        chain.announcement == announcement and chain.is_valid(round, now)
+      }
+    }
+  }
+}
+
 // Returns the chains that each office relays in the new round.
 fn City.start_round(edit self) -> List<Frozen<List<Chain>>> {
+  claim @follows(old self) and @round == old @round + 1 and result.size == @roles.size
+  claim every id in 0..@roles.size {
+    has_relayed(id, result[id].value, @round, old @registry, @registry)
+  }
+
   @round += 1
   var relays = List<Frozen<List<Chain>>>()
   for id in 0..@offices.size {
-    invariant are_seated(@offices, @roles)
+    invariant are_seated(@offices, @roles) and relays.size == id
+    invariant every other in 0..@offices.size {
+      every announcement: Announcement {
+        is_informed(@offices[other], announcement)
+            == is_informed((old @offices)[other], announcement)
+          and if other >= id {
+            @registry.has(other, announcement) == (old @registry).has(other, announcement)
+          }
+      }
+    }
+
+    invariant every done in 0..id {
+      has_relayed(done, relays[done].value, @round, old @registry, @registry)
+    }
+
     invariant every other in 0..@offices.size {
       if @offices[other] is some(office) {
         office.is_sound(@registry) and office.round == if other < id { @round } else { @round - 1 }
@@ -142,6 +245,12 @@ fn City.start_round(edit self) -> List<Frozen<List<Chain>>> {
 
 // Makes a packet for every other office, from each one that has something to relay.
 fn address(relays: [Frozen<List<Chain>>]) -> List<Packet> {
+  claim every from in 0..relays.size {
+    every to in 0..relays.size {
+      if to != from and relays[from].size > 0 { result.has(Packet { to, chains: relays[from] }) }
+    }
+  }
+
   var packets = List<Packet>()
   for from, chains in relays {
     if chains.is_empty() { continue }
@@ -154,8 +263,19 @@ fn address(relays: [Frozen<List<Chain>>]) -> List<Packet> {
 }
 
 fn City.deliver(edit self, packet: Packet) {
+  claim @has_taken_in(packet)
+  claim @follows(old self) and @round == old @round and identical(@registry, old @registry)
+
   if edit @offices[packet.to] is some(office) {
-    for chain in packet.chains.value {
+    for at, chain in packet.chains.value {
+      invariant every announcement: Announcement {
+        if is_informed((old @offices)[packet.to], announcement) { office.is_informed(announcement) }
+      }
+
+      invariant every done in packet.chains.value[..at] {
+        if done.is_valid(@round, @registry) { office.is_informed(done.announcement) }
+      }
+
       invariant office.id == packet.to and office.round == @round and office.is_sound(@registry)
       invariant if @roles[packet.to] is :honest(batch) {
         office.holds(Announcement { sender: packet.to, batch })

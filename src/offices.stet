@@ -185,3 +185,35 @@ pub fn Office.entry(self, sender: OfficeId) -> Entry {
     some(:two(_, _)) => :faulty
   }
 }
+
+// Two offices that have each heard all that the other holds list a sender in the same way.
+pub proof fn entries_match(one: Office, other: Office, sender: OfficeId) {
+  require every announcement: Announcement {
+    (not one.holds(announcement) or other.is_informed(announcement))
+      and (not other.holds(announcement) or one.is_informed(announcement))
+  }
+
+  claim one.entry(sender) == other.entry(sender)
+
+  held_batches(one, sender)
+  held_batches(other, sender)
+}
+
+// A sound office's batch is listed by each sound office that has heard of it.
+pub proof fn lists_sound_sender(office: Office, sender: Office, batch: Batch, registry: Registry) {
+  require office.is_sound(registry), sender.is_sound(registry)
+  require sender.holds(Announcement { sender: sender.id, batch })
+  require office.is_informed(Announcement { sender: sender.id, batch })
+  claim office.entry(sender.id) == :batch(batch)
+
+  held_batches(office, sender.id)
+}
+
+proof fn held_batches(office: Office, sender: OfficeId) {
+  claim match office.heard.get(sender) {
+    none => true
+    some(:one(batch)) => office.holds(Announcement { sender, batch })
+    some(:two(first, second)) => office.holds(Announcement { sender, batch: first })
+      and office.holds(Announcement { sender, batch: second })
+  }
+}

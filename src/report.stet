@@ -6,7 +6,7 @@ import ./simulation { ClosingList, Event }
 
 pub fn heading(scenario: Scenario) -> Text {
   Scenario { names, plan } = scenario
-  colluders = plan.roles.count(role => role is :colluder).with_noun("colluder", "colluders")
+  colluders = simulation.colluder_count(plan.roles).with_noun("colluder", "colluders")
   "{names.size.with_noun("office", "offices")}, {colluders}, {plan.rounds.with_noun("round", "rounds")}\n"
 }
 

@@ -29,13 +29,18 @@ data MoveSpec is Json {
 }
 
 pub fn parse(source: [u8]) -> Scenario {
+  // This is what `simulation.run` needs for the honest offices to agree.
+  claim if succeeds {
+    result.plan.rounds > simulation.colluder_count(result.plan.roles)
+  }
+
   file = json.decode_strict<ScenarioFile>(source) catch e { fail Invalid { message: "{e}" } }
   ids = number_offices(file.offices)
   roles = file.offices.map(office => office.role())
 
   // Nobody knows how many offices collude, so the default is enough for all but one.
   rounds = file.rounds else roles.size
-  colluder_count = roles.count(role => role is :colluder)
+  colluder_count = simulation.colluder_count(roles)
   if colluder_count == roles.size { fail Invalid { message: "there is no honest office" } }
   if rounds <= colluder_count {
     fail Invalid {

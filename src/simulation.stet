@@ -1,9 +1,17 @@
 // Runs the honest offices against the colluders, round by round, over a simulated network.
+part agreement
+
 import ./chains { Announcement, Batch, Chain, Flaw, OfficeId, Registry }
 import ./network { Network }
 import ./offices { Entry, Office }
 
 pub type Role = honest(Batch) | colluder
+
+pub fn colluder_count(roles: [Role]) -> Size {
+  claim result == roles.count(role => role is not :honest(_))
+
+  roles.count(role => role is :colluder)
+}
 
 // The colluders send this chain to these offices in this round. They can write anything in it.
 // Their own names in it are genuine, since they share their keys. An honest office's name is
@@ -34,6 +42,9 @@ type City {
   events: List<Event> = [],
 }
   claim are_seated(@offices, @roles)
+  claim every id: OfficeId, announcement: Announcement {
+    id < @roles.size or not @registry.has(id, announcement)
+  }
   claim every id in 0..@offices.size {
     if @offices[id] is some(office) { office.round == @round }
   }
@@ -89,15 +100,55 @@ spec fn City.has_taken_in(self, packet: Packet) -> Bool {
 }
 
 pub fn run(plan: Plan, edit network: Network) -> Outcome {
+  // Every honest office finishes with a list, which has an entry for every office.
+  claim result.lists.size == plan.roles.size and every id in 0..plan.roles.size {
+    if plan.roles[id] is :honest(_) {
+      result.lists[id] is some(list) and list.size == plan.roles.size
+    } else {
+      result.lists[id] is none
+    }
+  }
+
+  // The lists are identical, whatever the moves are and whatever the network does.
+  claim if plan.rounds > colluder_count(plan.roles) {
+    every one in result.lists {
+      every other in result.lists { one is none or other is none or one == other }
+    }
+  }
+
+  // Every list has every honest office's own batch, so none marks an honest office as faulty.
+  claim if plan.rounds >= 1 {
+    every list in result.lists {
+      every sender in 0..plan.roles.size {
+        if list is some(entries) and plan.roles[sender] is :honest(batch) {
+          entries[sender] == :batch(batch)
+        }
+      }
+    }
+  }
+
   var city = City.new(plan.roles)
   while city.round < plan.rounds {
-    invariant city.roles == plan.roles and city.is_settled()
+    invariant city.roles == plan.roles and city.is_settled() and city.round <= plan.rounds
 
     round = city.round + 1
     city.play_round(plan.moves.filter(move => move.round == round), edit network)
   }
 
-  Outcome { lists: city.closing_lists(), events: city.events }
+  lists = city.closing_lists()
+  prove if plan.rounds > colluder_count(plan.roles) {
+    every one in 0..lists.size {
+      every other in 0..lists.size {
+        lists[one] is none or lists[other] is none or lists[one] == lists[other]
+      }
+    }
+  } by {
+    all_agree(city)
+  }
+
+  prove if plan.rounds >= 1 { city.lists_honest_batches() } by { honest_batches_are_listed(city) }
+
+  Outcome { lists, events: city.events }
 }
 
 fn City.new(roles: [Role]) -> City {
@@ -207,6 +258,10 @@ fn City.start_round(edit self) -> List<Frozen<List<Chain>>> {
   var relays = List<Frozen<List<Chain>>>()
   for id in 0..@offices.size {
     invariant are_seated(@offices, @roles) and relays.size == id
+    invariant every other: OfficeId, announcement: Announcement {
+      other < @roles.size or not @registry.has(other, announcement)
+    }
+
     invariant every other in 0..@offices.size {
       every announcement: Announcement {
         is_informed(@offices[other], announcement)
@@ -293,6 +348,16 @@ fn City.deliver(edit self, packet: Packet) {
 }
 
 fn City.closing_lists(self) -> List<ClosingList?> {
+  claim result.size == @offices.size and every id in 0..@offices.size {
+    if @offices[id] is some(office) {
+      result[id] is some(list)
+        and list.size == @offices.size
+        and every sender in 0..list.size { list[sender] == office.entry(sender) }
+    } else {
+      result[id] is none
+    }
+  }
+
   @offices.map(
     seat => seat.map(office => List.filled_by(@offices.size, sender => office.entry(sender)))
   )

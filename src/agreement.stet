@@ -1,0 +1,108 @@
+// Why a settled city's closing lists are right. None of this is compiled into the program.
+part of simulation
+
+// A chain with more endorsers than there are colluders has an honest one.
+proof fn has_honest_endorser(city: City, chain: Chain) {
+  require chain.is_valid(city.round, city.registry), city.round > colluder_count(city.roles)
+  claim any id in chain.endorsers { id < city.roles.size and city.roles[id] is :honest(_) }
+
+  spec colluders = colluder_ids(city.roles)
+  if every id in chain.endorsers { colluders.has(id) } {
+    pigeonhole(chain.endorsers, id => id, colluders)
+  }
+}
+
+spec fn colluder_ids(roles: [Role]) -> [Int] {
+  claim result.size == roles.count(role => role is :colluder)
+  claim every id in 0..roles.size {
+    if roles[id] is :colluder { result.has(id) }
+  }
+
+  last = roles.last() else return []
+  earlier = colluder_ids(roles[..roles.size - 1])
+  if last is :colluder { earlier + [roles.size - 1] } else { earlier }
+}
+
+// What one honest office holds, every other has heard. Either the office relayed it, or it arrived
+// in the last round, on a chain so long that some honest office in it had already relayed it.
+proof fn news_has_spread(city: City, holder: OfficeId, announcement: Announcement) {
+  require city.is_settled(), city.round > colluder_count(city.roles), holder < city.offices.size
+  claim if city.offices[holder] is some(office) and office.holds(announcement) {
+    every to in 0..city.offices.size { is_informed(city.offices[to], announcement) }
+  }
+
+  if city.offices[holder] is some(office)
+      and office.to_relay.first_where(chain => chain.announcement == announcement) is some(chain) {
+    has_honest_endorser(city, chain)
+  }
+}
+
+// Any two honest offices have the same entry for each sender.
+proof fn all_agree(city: City) {
+  require city.is_settled(), city.round > colluder_count(city.roles)
+  claim every a in 0..city.offices.size {
+    every b in 0..city.offices.size {
+      every sender in 0..city.offices.size {
+        if city.offices[a] is some(one) and city.offices[b] is some(other) {
+          one.entry(sender) == other.entry(sender)
+        }
+      }
+    }
+  }
+
+  prove every holder in 0..city.offices.size {
+    every announcement: Announcement {
+      if city.offices[holder] is some(office) and office.holds(announcement) {
+        every to in 0..city.offices.size { is_informed(city.offices[to], announcement) }
+      }
+    }
+  } by {
+    news_has_spread(city, holder, announcement)
+  }
+
+  prove every a in 0..city.offices.size {
+    every b in 0..city.offices.size {
+      every sender in 0..city.offices.size {
+        if city.offices[a] is some(one) and city.offices[b] is some(other) {
+          one.entry(sender) == other.entry(sender)
+        }
+      }
+    }
+  } by {
+    if city.offices[a] is some(one) and city.offices[b] is some(other) {
+      offices.entries_match(one, other, sender)
+    }
+  }
+}
+
+spec fn City.lists_honest_batches(self) -> Bool {
+  every id in 0..@roles.size {
+    every sender in 0..@roles.size {
+      if @offices[id] is some(office) and @roles[sender] is :honest(batch) {
+        office.entry(sender) == :batch(batch)
+      }
+    }
+  }
+}
+
+// An honest sender endorsed its batch in the first round, so everyone has heard it. Any batch
+// that's held in its name bears its endorsement, and it has endorsed no other.
+proof fn honest_batches_are_listed(city: City) {
+  require city.is_settled(), city.round >= 1
+  claim city.lists_honest_batches()
+
+  prove every id in 0..city.roles.size {
+    every sender in 0..city.roles.size {
+      if city.offices[id] is some(office) and city.roles[sender] is :honest(batch) {
+        office.entry(sender) == :batch(batch)
+      }
+    }
+  } by {
+    if city.offices[id] is some(office)
+        and city.offices[sender] is some(origin)
+        and city.roles[sender] is :honest(batch) {
+      prove city.registry.has(sender, Announcement { sender, batch })
+      offices.lists_sound_sender(office, origin, batch, city.registry)
+    }
+  }
+}

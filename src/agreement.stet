@@ -101,7 +101,6 @@ proof fn honest_batches_are_listed(city: City) {
     if city.offices[id] is some(office)
         and city.offices[sender] is some(origin)
         and city.roles[sender] is :honest(batch) {
-      prove city.registry.has(sender, Announcement { sender, batch })
       offices.lists_sound_sender(office, origin, batch, city.registry)
     }
   }

@@ -26,7 +26,6 @@ pub fn Network.carry(edit self, packet_count: Size) -> List<Size> {
   while not waiting.is_empty() {
     invariant every packet in 0..packet_count { waiting.has(packet) or arrivals.has(packet) }
     invariant every packet in waiting { packet < packet_count }
-    invariant every packet in arrivals { packet < packet_count }
 
     if tries_left < @tries { @traffic.retries += waiting.size }
     tries_left -= 1

@@ -105,17 +105,10 @@ pub fn Office.start_round(edit self, edit registry: Registry) -> List<Chain> {
   accepted = replace(edit @to_relay, [])
   var relayed = List<Chain>()
   for at, chain in accepted {
-    invariant relayed.size == at and registry.is_after(old registry, @id)
     invariant every done in 0..at {
       relayed[done].announcement == accepted[done].announcement
         and relayed[done].endorsers == accepted[done].endorsers + [@id]
         and registry.has(@id, accepted[done].announcement)
-    }
-
-    invariant every announcement: Announcement {
-      if registry.has(@id, announcement) and not (old registry).has(@id, announcement) {
-        any done in 0..at { accepted[done].announcement == announcement }
-      }
     }
 
     registry.endorse(@id, chain.announcement)
@@ -196,7 +189,6 @@ pub proof fn entries_match(one: Office, other: Office, sender: OfficeId) {
   claim one.entry(sender) == other.entry(sender)
 
   held_batches(one, sender)
-  held_batches(other, sender)
 }
 
 // A sound office's batch is listed by each sound office that has heard of it.
@@ -205,8 +197,6 @@ pub proof fn lists_sound_sender(office: Office, sender: Office, batch: Batch, re
   require sender.holds(Announcement { sender: sender.id, batch })
   require office.is_informed(Announcement { sender: sender.id, batch })
   claim office.entry(sender.id) == :batch(batch)
-
-  held_batches(office, sender.id)
 }
 
 proof fn held_batches(office: Office, sender: OfficeId) {

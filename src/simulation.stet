@@ -157,11 +157,6 @@ fn City.new(roles: [Role]) -> City {
   registry = Registry.new()
   var seats = List<Office?>()
   for id, role in roles {
-    invariant are_seated(seats, roles[..id])
-    invariant every done in 0..id {
-      if seats[done] is some(office) { office.round == 0 and office.is_sound(registry) }
-    }
-
     seats.push(if role is :honest(batch) { Office.new(id, batch) } else { none })
   }
 
@@ -191,7 +186,6 @@ fn City.exchange(edit self, packets: [Packet], edit network: Network) {
   arrivals = network.carry(packets.size)
   for at, number in arrivals {
     invariant every done in 0..at { @has_taken_in(packets[arrivals[done]]) }
-    invariant @follows(old self) and @round == old @round and identical(@registry, old @registry)
 
     @deliver(packets[number])
   }
@@ -218,16 +212,7 @@ fn City.endorse_if_colluder(edit self, endorser: OfficeId, announcement: Announc
   proved require @is_settled()
   claim @is_settled() and @roles == old @roles and @round == old @round
 
-  if @roles.get(endorser) is some(:colluder) {
-    @registry.endorse(endorser, announcement)
-    prove every id in 0..@offices.size {
-      if @offices[id] is some(office) { office.is_sound(@registry) }
-    } by {
-      if @offices[id] is some(office) {
-        offices.stays_sound(office, old @registry, @registry, endorser)
-      }
-    }
-  }
+  if @roles.get(endorser) is some(:colluder) { @registry.endorse(endorser, announcement) }
 }
 
 // Whether each endorsement that an office has made since `earlier` is in one of these valid chains.
@@ -322,18 +307,9 @@ fn City.deliver(edit self, packet: Packet) {
   claim @follows(old self) and @round == old @round and identical(@registry, old @registry)
 
   if edit @offices[packet.to] is some(office) {
-    for at, chain in packet.chains.value {
+    for chain in packet.chains.value {
       invariant every announcement: Announcement {
         if is_informed((old @offices)[packet.to], announcement) { office.is_informed(announcement) }
-      }
-
-      invariant every done in packet.chains.value[..at] {
-        if done.is_valid(@round, @registry) { office.is_informed(done.announcement) }
-      }
-
-      invariant office.id == packet.to and office.round == @round and office.is_sound(@registry)
-      invariant if @roles[packet.to] is :honest(batch) {
-        office.holds(Announcement { sender: packet.to, batch })
       }
 
       flaw: Flaw? = match office.receive(chain, @registry) {

@@ -1,5 +1,56 @@
-// Why a settled city's closing lists are right. None of this is compiled into the program.
+// What each round preserves, and why that makes the closing lists right. None of this is compiled
+// into the program.
 part of simulation
+
+// Whether this office needs no word of the announcement. A colluder never does.
+spec fn is_informed(seat: Office?, announcement: Announcement) -> Bool {
+  if seat is some(office) { office.is_informed(announcement) } else { true }
+}
+
+// The heart of Dolev-Strong, which holds between rounds: whatever an honest office has endorsed,
+// every honest office has heard.
+spec fn City.is_settled(self) -> Bool {
+  every from in 0..@roles.size {
+    every announcement: Announcement {
+      if @roles[from] is :honest(_) and @registry.has(from, announcement) {
+        every to in 0..@roles.size { is_informed(@offices[to], announcement) }
+      }
+    }
+  }
+}
+
+// Whether this is the same city as `earlier`, and no office has forgotten anything since.
+spec fn City.follows(self, earlier: City) -> Bool {
+  @roles == earlier.roles and every id in 0..@roles.size {
+    every announcement: Announcement {
+      if is_informed(earlier.offices[id], announcement) { is_informed(@offices[id], announcement) }
+    }
+  }
+}
+
+// Whether the packet's addressee has heard all that the packet's valid chains announce.
+spec fn City.has_taken_in(self, packet: Packet) -> Bool {
+  packet.to < @offices.size and every chain in packet.chains.value {
+    if chain.is_valid(@round, @registry) { is_informed(@offices[packet.to], chain.announcement) }
+  }
+}
+
+// Whether each endorsement that an office has made since `earlier` is in one of these valid chains.
+spec fn has_relayed(
+  id: OfficeId,
+  chains: [Chain],
+  round: Int,
+  earlier: Registry,
+  now: Registry,
+) -> Bool {
+  every announcement: Announcement {
+    if now.has(id, announcement) and not earlier.has(id, announcement) {
+      any chain in chains {
+        chain.announcement == announcement and chain.is_valid(round, now)
+      }
+    }
+  }
+}
 
 // A chain with more endorsers than there are colluders has an honest one.
 proof fn has_honest_endorser(city: City, chain: Chain) {

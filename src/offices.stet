@@ -188,7 +188,9 @@ pub proof fn entries_match(one: Office, other: Office, sender: OfficeId) {
 
   claim one.entry(sender) == other.entry(sender)
 
-  held_batches(one, sender)
+  prove if one.heard.get(sender) is some(:one(batch) | :two(batch, _)) {
+    one.holds(Announcement { sender, batch })
+  }
 }
 
 // A sound office's batch is listed by each sound office that has heard of it.
@@ -197,13 +199,4 @@ pub proof fn lists_sound_sender(office: Office, sender: Office, batch: Batch, re
   require sender.holds(Announcement { sender: sender.id, batch })
   require office.is_informed(Announcement { sender: sender.id, batch })
   claim office.entry(sender.id) == :batch(batch)
-}
-
-proof fn held_batches(office: Office, sender: OfficeId) {
-  claim match office.heard.get(sender) {
-    none => true
-    some(:one(batch)) => office.holds(Announcement { sender, batch })
-    some(:two(first, second)) => office.holds(Announcement { sender, batch: first })
-      and office.holds(Announcement { sender, batch: second })
-  }
 }

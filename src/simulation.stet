@@ -42,6 +42,8 @@ type City {
   events: List<Event> = [],
 }
   claim are_seated(@offices, @roles)
+
+  // Only offices that exist have endorsed anything, and all are in the same round.
   claim every id: OfficeId, announcement: Announcement {
     id < @roles.size or not @registry.has(id, announcement)
   }
@@ -49,7 +51,7 @@ type City {
     if @offices[id] is some(office) { office.round == @round }
   }
 
-  // Nobody has endorsed anything in an honest office's name but that office.
+  // Among other things, an honest office's name is only on announcements that it has accepted.
   claim every id in 0..@offices.size {
     if @offices[id] is some(office) { office.is_sound(@registry) }
   }
@@ -63,39 +65,6 @@ spec fn are_seated(seats: [Office?], roles: [Role]) -> Bool {
         and office.holds(Announcement { sender: id, batch })
       :colluder => seats[id] is none
     }
-  }
-}
-
-// Whether this office needs no word of the announcement. A colluder never does.
-spec fn is_informed(seat: Office?, announcement: Announcement) -> Bool {
-  if seat is some(office) { office.is_informed(announcement) } else { true }
-}
-
-// The heart of Dolev-Strong, which holds between rounds: whatever an honest office has endorsed,
-// every honest office has heard.
-spec fn City.is_settled(self) -> Bool {
-  every from in 0..@roles.size {
-    every announcement: Announcement {
-      if @roles[from] is :honest(_) and @registry.has(from, announcement) {
-        every to in 0..@roles.size { is_informed(@offices[to], announcement) }
-      }
-    }
-  }
-}
-
-// Whether this is the same city as `earlier`, and no office has forgotten anything since.
-spec fn City.follows(self, earlier: City) -> Bool {
-  @roles == earlier.roles and every id in 0..@roles.size {
-    every announcement: Announcement {
-      if is_informed(earlier.offices[id], announcement) { is_informed(@offices[id], announcement) }
-    }
-  }
-}
-
-// Whether the packet's addressee has heard all that the packet's valid chains announce.
-spec fn City.has_taken_in(self, packet: Packet) -> Bool {
-  packet.to < @offices.size and every chain in packet.chains.value {
-    if chain.is_valid(@round, @registry) { is_informed(@offices[packet.to], chain.announcement) }
   }
 }
 
@@ -213,23 +182,6 @@ fn City.endorse_if_colluder(edit self, endorser: OfficeId, announcement: Announc
   claim @is_settled() and @roles == old @roles and @round == old @round
 
   if @roles.get(endorser) is some(:colluder) { @registry.endorse(endorser, announcement) }
-}
-
-// Whether each endorsement that an office has made since `earlier` is in one of these valid chains.
-spec fn has_relayed(
-  id: OfficeId,
-  chains: [Chain],
-  round: Int,
-  earlier: Registry,
-  now: Registry,
-) -> Bool {
-  every announcement: Announcement {
-    if now.has(id, announcement) and not earlier.has(id, announcement) {
-      any chain in chains {
-        chain.announcement == announcement and chain.is_valid(round, now)
-      }
-    }
-  }
 }
 
 // Returns the chains that each office relays in the new round.

@@ -12,3 +12,15 @@
 4. A batch first heard in a given round counts only with at least that many distinct endorsers, starting with its sender.
 5. A sender caught announcing two batches is recorded as faulty, and neither batch is listed.
 6. Nobody can endorse in an honest office's name, or move its endorsement to another batch or sender.
+
+## Other rules
+- A list is in the order of the scenario's offices, and a batch keeps its comments in order. Two batches are the same only if they have the same comments in the same order.
+- An office with no comments announces an empty batch, which isn't the same as being silent.
+- A chain that repeats a name or has any forged one is refused whole, even if the rest would be enough.
+- An endorsement covers the sender and the batch, and not its place in a chain, so colluders may reorder or shorten a chain.
+- An office ignores a batch that it already holds, and any more from a sender that it has marked as faulty. The trace leaves those out, but shows a refused chain each time that it arrives.
+- A colluder's batch is listed like anyone else's if it's the only one that arrives in time. Forging a chain marks nobody, since it's no evidence of who made it.
+- A scenario needs an honest office, and needs a colluder if it has moves. Unknown fields, and moves that name an unknown office or a round that isn't played, are refused.
+- Office names are compared exactly, and must be different, not blank and free of control characters.
+- A tactic's second batch is the office's comments plus "(second version)". A tactic that picks on one honest office chooses it by the colluder's position, and not by the seed.
+- Comments are printed in quotes, with line breaks and control characters escaped.

@@ -42,6 +42,25 @@ test "every honest office's list is printed, from a file or standard input" with
   })
 }
 
+const example: [u8] = embed "../examples/city.json"
+
+test "the example ends as the README says" with scenarios {
+  expected = """
+      library: 2 comments
+        "More benches in the park"
+        "Later buses"
+      harbor: 1 comment
+        "Mend the pier"
+      market: FAULTY, announced two batches
+      station: 1 comment
+        "A new tram line"
+      depot: silent, no batch in time
+    """
+  with_tool(() => {
+    expect run_command("-", input: example.utf8_lossy()).stdout.count(expected) == 2
+  })
+}
+
 test "a seed repeats its run, and another seed changes only the traffic" with scenarios {
   with_tool(() => {
     first = run_command("city.json --loss 50 --seed 1")

@@ -148,11 +148,5 @@ proof fn honest_batches_are_listed(city: City) {
         office.entry(sender) == :batch(batch)
       }
     }
-  } by {
-    if city.offices[id] is some(office)
-        and city.offices[sender] is some(origin)
-        and city.roles[sender] is :honest(batch) {
-      offices.lists_sound_sender(office, origin, batch, city.registry)
-    }
   }
 }

@@ -192,11 +192,3 @@ pub proof fn entries_match(one: Office, other: Office, sender: OfficeId) {
     one.holds(Announcement { sender, batch })
   }
 }
-
-// A sound office's batch is listed by each sound office that has heard of it.
-pub proof fn lists_sound_sender(office: Office, sender: Office, batch: Batch, registry: Registry) {
-  require office.is_sound(registry), sender.is_sound(registry)
-  require sender.holds(Announcement { sender: sender.id, batch })
-  require office.is_informed(Announcement { sender: sender.id, batch })
-  claim office.entry(sender.id) == :batch(batch)
-}

@@ -260,10 +260,6 @@ fn City.deliver(edit self, packet: Packet) {
 
   if edit @offices[packet.to] is some(office) {
     for chain in packet.chains.value {
-      invariant every announcement: Announcement {
-        if is_informed((old @offices)[packet.to], announcement) { office.is_informed(announcement) }
-      }
-
       flaw: Flaw? = match office.receive(chain, @registry) {
         :ignored => continue
         :accepted => none

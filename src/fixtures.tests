@@ -4,6 +4,8 @@ import ./chains { Announcement, Batch, Chain, OfficeId }
 // A batch with just one comment.
 pub fn batch(comment: Str) -> Batch { Frozen.of([comment]) }
 
+pub fn batch_of(comments: [Str]) -> Batch { Frozen.of(comments.map(comment => Text(comment))) }
+
 pub fn announcement(sender: OfficeId, comment: Str) -> Announcement {
   Announcement { sender, batch: batch(comment) }
 }

@@ -42,6 +42,18 @@ test "every honest office's list is printed, from a file or standard input" with
   })
 }
 
+test "a sender who announces the same comments in two orders is faulty" with scenarios {
+  reordered = city.replace(`["x"]`, `["x", "y"]`).replace(`["y"]`, `["y", "x"]`)
+  repeated = city.replace(`["x"]`, `["y", "x"]`).replace(`["y"]`, `["y", "x"]`)
+  with_tool(() => {
+    expect run_command("- --loss 0", input: reordered)
+      == output("20 packets, 0 retries, 0 duplicates")
+    expect run_command("-", input: repeated).stdout
+        .count("east: 2 comments\n    \"y\"\n    \"x\"\n")
+      == 2
+  })
+}
+
 const example: [u8] = embed "../examples/city.json"
 
 test "the example ends as the README says" with scenarios {

@@ -1,4 +1,4 @@
-import ./fixtures { batch, chain }
+import ./fixtures { batch, batch_of, chain }
 
 const two_offices =
   `"offices": [{"name": "north", "comments": ["a"]}, {"name": "east", "tactic": "silent"}]`
@@ -24,6 +24,18 @@ test "names become ids, and there's a round for each office unless the file says
   }
 
   expect parse("\{{two_offices}, \"rounds\": 7}").plan.rounds == 7
+}
+
+test "comments keep their order, repeats, case and spaces, wherever the file has them" {
+  comments = `"comments": ["b", " a ", "B", "b", ""]`
+  offices = `{"name": "z", COMMENTS}, {"name": "y", COMMENTS, "tactic": "selfish"}`
+  move = `{"round": 1, "to": ["z"], "sender": "y", COMMENTS, "endorsers": ["y"]}`
+  source = "\{\"offices\": [{offices}], \"moves\": [{move}]}".replace("COMMENTS", comments)
+
+  written = batch_of(["b", " a ", "B", "b", ""])
+  plan = parse(source).plan
+  expect plan.roles == [:honest(written), :colluder]
+  expect plan.moves.map(sent => sent.chain.announcement.batch) == [written, written]
 }
 
 test "a colluder's tactic becomes moves" {

@@ -1,4 +1,4 @@
-import ./fixtures { batch, chain }
+import ./fixtures { batch, batch_of, chain }
 
 fn honest(comment: Str) -> Role { :honest(batch(comment)) }
 fn listed(comment: Str) -> Entry { :batch(batch(comment)) }
@@ -24,6 +24,23 @@ test "a sender who tells two offices different things is faulty in both lists" {
     Move { round: 1, to: [0], chain: chain(2, "x", [2]) },
     Move { round: 1, to: [1], chain: chain(2, "y", [2]) },
   ]) == both_with(:faulty)
+}
+
+// Office 2 announces these comments to one office, in the first round.
+fn announce(comments: [Str], to: OfficeId) -> Move {
+  announcement = Announcement { sender: 2, batch: batch_of(comments) }
+  Move { round: 1, to: [to], chain: Chain { announcement, endorsers: [2] } }
+}
+
+test "two batches are the same only if they have the same comments in the same order" {
+  first = announce(["y", "x"], to: 0)
+  expect outnumbered([first, announce(["y", "x"], to: 1)])
+    == both_with(:batch(batch_of(["y", "x"])))
+
+  others: List<List<Str>> = [["x", "y"], ["y"], ["y", "x", "x"], ["y", "X"], ["yx"], []]
+  for other in others {
+    expect outnumbered([first, announce(other, to: 1)]) == both_with(:faulty)
+  }
 }
 
 test "a batch revealed to one office at the last moment reaches the other" {

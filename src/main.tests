@@ -1,5 +1,7 @@
 // These tests run the real main on a simulated machine.
 import server/scenarios { CommandResult, run_command }
+import ./cities { Draft }
+import ./textbook
 
 const city = """
   \{
@@ -51,6 +53,37 @@ test "a sender who announces the same comments in two orders is faulty" with sce
     expect run_command("-", input: repeated).stdout
         .count("east: 2 comments\n    \"y\"\n    \"x\"\n")
       == 2
+  })
+}
+
+// What the command should print between its heading and the network's counts.
+fn textbook_lists(draft: Draft) -> Text {
+  names = draft.names()
+  var text = ""
+  for owner, closing in textbook.model(draft.plan()) {
+    entries = closing else continue
+    text.add("\nClosing list of {names[owner]}\n")
+    for sender, entry in entries {
+      text.add("  {names[sender]}: ")
+      match entry {
+        :silent => text.add("silent, no batch in time\n")
+        :faulty => text.add("FAULTY, announced two batches\n")
+        :batch(batch) => {
+          text.add(if batch.size == 1 { "1 comment\n" } else { "{batch.size} comments\n" })
+          for comment in batch.value { text.add("    \"{comment}\"\n") }
+        }
+      }
+    }
+  }
+
+  text
+}
+
+test "a generated file prints the textbook protocol's lists" (draft: Draft) with scenarios {
+  with_tool(() => {
+    result = run_command("-", input: draft.file())
+    expect result.exit_code == 0 and result.stderr == ""
+    expect result.stdout.cut('\n').1?.cut_text("\nNetwork: ").0 == textbook_lists(draft)
   })
 }
 

@@ -1,3 +1,4 @@
+import ./cities { Draft }
 import ./fixtures { batch, batch_of, chain }
 
 const two_offices =
@@ -36,6 +37,10 @@ test "comments keep their order, repeats, case and spaces, wherever the file has
   plan = parse(source).plan
   expect plan.roles == [:honest(written), :colluder]
   expect plan.moves.map(sent => sent.chain.announcement.batch) == [written, written]
+}
+
+test "a generated file is read as it was written" (draft: Draft) {
+  expect parse(draft.file()) == Scenario { names: draft.names(), plan: draft.plan() }
 }
 
 test "a colluder's tactic becomes moves" {

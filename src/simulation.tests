@@ -1,4 +1,6 @@
+import ./cities { Draft }
 import ./fixtures { batch, batch_of, chain }
+import ./textbook { model }
 
 fn honest(comment: Str) -> Role { :honest(batch(comment)) }
 fn listed(comment: Str) -> Entry { :batch(batch(comment)) }
@@ -70,59 +72,6 @@ test "an honest office can't be framed, even with a batch that it endorsed for a
   expect outnumbered([move]) == both_with(:silent)
 }
 
-// The textbook protocol, with no network, and no limit on the batches that an office relays.
-fn model(plan: Plan) -> List<ClosingList?> {
-  ids = List<Size>.filled_by(plan.roles.size, id => id)
-  honest_ids = ids.filter(id => plan.roles[id] is :honest(_))
-  var known = List<(Size, Size, Batch)>()
-  var endorsed = List<(Size, Size, Batch)>()
-  var fresh = List<(Size, Batch, List<Size>)>()
-  for id, role in plan.roles {
-    if role is :honest(own) {
-      known.push((id, id, own))
-      fresh.push((id, own, [id]))
-    }
-  }
-
-  for round in 1..=plan.rounds {
-    var sent = List<(List<Size>, Size, Batch, List<Size>)>()
-    for (sender, content, names) in replace(edit fresh, []) {
-      endorsed.push((names[names.size - 1], sender, content))
-      sent.push((honest_ids, sender, content, names))
-    }
-
-    for move in plan.moves.filter(move => move.round == round) {
-      said = move.chain.announcement
-      sent.push((move.to, said.sender, said.batch, move.chain.endorsers))
-    }
-
-    for (recipients, sender, content, names) in sent {
-      is_genuine = names.all(id => not honest_ids.has(id) or endorsed.has((id, sender, content)))
-      is_distinct = Set.of(names).size == names.size
-      if not (names.size >= round and names[0] == sender and is_distinct and is_genuine) {
-        continue
-      }
-
-      for to in recipients {
-        if honest_ids.has(to) and not known.has((to, sender, content)) {
-          known.push((to, sender, content))
-          fresh.push((sender, content, names + [to]))
-        }
-      }
-    }
-  }
-
-  ids.map(id => if honest_ids.has(id) {
-    ids.map(sender => match known.filter(fact => fact.0 == id and fact.1 == sender)[..] {
-      [] => Entry.silent
-      [only] => Entry.batch(only.2)
-      else => Entry.faulty
-    })
-  } else {
-    none
-  })
-}
-
 // With five offices and three batches, generated moves often build on each other.
 type Id = Int where 0 <= it < 5
 type Rounds = Int where 1 <= it <= 5
@@ -174,4 +123,13 @@ test "the lists match the textbook protocol's, and agree if there are enough rou
       if word is some(own) { expect list[id] == listed(own.name) }
     }
   }
+}
+
+test "cities of any size, with batches that are nearly alike, match the textbook protocol" (
+  draft: Draft,
+  loss: network.Percent,
+  seed: Int,
+) {
+  var lossy = Network.new(loss, 3, seed)
+  expect run(draft.plan(), edit lossy).lists == model(draft.plan())
 }

@@ -1,5 +1,5 @@
 // Runs the honest offices against the colluders, round by round, over a simulated network.
-part agreement
+part agreement, evidence
 
 import ./chains { Announcement, Batch, Chain, Flaw, OfficeId, Registry }
 import ./network { Network }
@@ -56,6 +56,28 @@ type City {
     if @offices[id] is some(office) { office.is_sound(@registry) }
   }
 
+  // The events are a true and whole record of what each office has accepted, and when.
+  claim every event in @events {
+    1 <= event.round <= @round and is_honest(@roles, event.office)
+  }
+  claim every id in 0..@offices.size {
+    every announcement: Announcement {
+      if @offices[id] is some(office) {
+        office.holds(announcement) == knew(@roles, @events, id, announcement, @round)
+      }
+    }
+  }
+  claim every id in 0..@roles.size {
+    every announcement: Announcement {
+      if @roles[id] is :honest(_) and @registry.has(id, announcement) {
+        knew(@roles, @events, id, announcement, @round - 1)
+      }
+    }
+  }
+  claim every event in @events {
+    if event.flaw is none { is_justified(event, @roles, @events) }
+  }
+
 // Whether there's an office for each honest role and no other, and it holds its own batch.
 spec fn are_seated(seats: [Office?], roles: [Role]) -> Bool {
   seats.size == roles.size and every id in 0..roles.size {
@@ -92,6 +114,24 @@ pub fn run(plan: Plan, edit network: Network) -> Outcome {
         if list is some(entries) and plan.roles[sender] is :honest(batch) {
           entries[sender] == :batch(batch)
         }
+      }
+    }
+  }
+
+  // Only a chain with enough endorsers for its round is accepted, and no honest name in it is
+  // forged.
+  claim every event in result.events {
+    1 <= event.round <= plan.rounds
+      and is_honest(plan.roles, event.office)
+      and if event.flaw is none { is_justified(event, plan.roles, result.events) }
+  }
+
+  // An office lists a batch if it accepted that one alone from the sender, marks a sender as faulty
+  // if it accepted two, and as silent if it accepted none.
+  claim every id in 0..plan.roles.size {
+    every sender in 0..plan.roles.size {
+      if result.lists[id] is some(list) {
+        is_entry_for(list[sender], sender, id, plan.roles, result.events, plan.rounds)
       }
     }
   }
@@ -149,6 +189,7 @@ fn City.play_round(edit self, moves: [Move], edit network: Network) {
 }
 
 fn City.exchange(edit self, packets: [Packet], edit network: Network) {
+  proved require @round >= 1
   claim every packet in packets { @has_taken_in(packet) }
   claim @follows(old self) and @round == old @round and identical(@registry, old @registry)
 
@@ -255,6 +296,7 @@ fn address(relays: [Frozen<List<Chain>>]) -> List<Packet> {
 }
 
 fn City.deliver(edit self, packet: Packet) {
+  proved require @round >= 1
   claim @has_taken_in(packet)
   claim @follows(old self) and @round == old @round and identical(@registry, old @registry)
 

@@ -1,0 +1,75 @@
+// What has to have happened in a run for a batch to count. The claims on `run` are worded in these
+// terms, and none of this is compiled into the program.
+part of simulation
+
+spec fn is_honest(roles: [Role], id: Int) -> Bool {
+  0 <= id < roles.size and roles[id] is :honest(_)
+}
+
+spec fn is_colluder(roles: [Role], id: Int) -> Bool {
+  0 <= id < roles.size and roles[id] is :colluder
+}
+
+// Whether this is the announcement that the honest office `id` makes of its own batch.
+spec fn is_own(roles: [Role], id: OfficeId, announcement: Announcement) -> Bool {
+  announcement.sender == id
+    and roles.get(id) is some(:honest(batch))
+    and batch == announcement.batch
+}
+
+// Whether the office announced this itself, or accepted it in one of the first `rounds` rounds.
+spec fn knew(
+  roles: [Role],
+  events: [Event],
+  id: OfficeId,
+  announcement: Announcement,
+  rounds: Int,
+) -> Bool {
+  is_own(roles, id, announcement) or any event in events {
+    event.flaw is none
+      and event.office == id
+      and event.chain.announcement == announcement
+      and event.round <= rounds
+  }
+}
+
+// The spec's rule: at least as many distinct endorsers as the round's number, starting with the
+// sender. This is written apart from `Chain.is_valid`, so that a slip there can't change both.
+spec fn has_enough_endorsers(chain: Chain, round: Int) -> Bool {
+  1 <= round <= chain.endorsers.size
+    and chain.endorsers[0] == chain.announcement.sender
+    and chain.endorsers.all_distinct(office => office)
+}
+
+// Whether the event's chain had enough endorsers for its round, and each honest one among them
+// knew of that very batch, from that very sender, before the round began.
+spec fn is_justified(event: Event, roles: [Role], events: [Event]) -> Bool {
+  has_enough_endorsers(event.chain, event.round) and every endorser in event.chain.endorsers {
+    is_colluder(roles, endorser)
+      or knew(roles, events, endorser, event.chain.announcement, event.round - 1)
+  }
+}
+
+// Whether this is the entry that a sender is due, from an office that knew of just these events.
+spec fn is_entry_for(
+  entry: Entry,
+  sender: OfficeId,
+  id: OfficeId,
+  roles: [Role],
+  events: [Event],
+  rounds: Int,
+) -> Bool {
+  match entry {
+    :silent => every batch: Batch {
+      not knew(roles, events, id, Announcement { sender, batch }, rounds)
+    }
+    :batch(listed) => every batch: Batch {
+      knew(roles, events, id, Announcement { sender, batch }, rounds) == (batch == listed)
+    }
+    :faulty => any first: Batch, second: Batch {
+      first != second
+        and knew(roles, events, id, Announcement { sender, batch: first }, rounds)
+        and knew(roles, events, id, Announcement { sender, batch: second }, rounds)
+    }
+  }
+}

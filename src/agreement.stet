@@ -150,3 +150,71 @@ proof fn honest_batches_are_listed(city: City) {
     }
   }
 }
+
+// Whether an honest office has endorsed the chain, so that it can't be the colluders' work alone.
+spec fn names_honest_office(chain: Chain, roles: [Role]) -> Bool {
+  any endorser in chain.endorsers { is_honest(roles, endorser) }
+}
+
+// Whether one of the moves sends this chain to this office.
+spec fn sends(moves: [Move], chain: Chain, to: OfficeId) -> Bool {
+  any move in moves { move.chain == chain and move.to.has(to) }
+}
+
+// Whether every office that's sent a move has heard it, if it's in time.
+spec fn City.has_heard(self, move: Move) -> Bool {
+  if is_in_time(move, @roles) {
+    every to in move.to {
+      to < @offices.size and is_informed(@offices[to], move.chain.announcement)
+    }
+  }
+}
+
+// What holds between rounds of the plan: each move so far has been heard, and no office has
+// accepted a colluder's batch unless a move announced it in time.
+spec fn City.has_played(self, plan: Plan) -> Bool {
+  every move in plan.moves {
+    if move.round <= @round { @has_heard(move) }
+  }
+    and every event in @events {
+      if event.flaw is none and is_colluder(@roles, event.chain.announcement.sender) {
+        is_announced(plan, event.chain.announcement, @round)
+      }
+    }
+}
+
+// An office that has heard of an announcement holds it, or holds two others. Either has spread.
+proof fn all_are_informed(city: City, from: OfficeId, announcement: Announcement) {
+  require city.is_settled(), city.round > colluder_count(city.roles), is_honest(city.roles, from)
+  require is_informed(city.offices[from], announcement)
+  claim every to in 0..city.offices.size { is_informed(city.offices[to], announcement) }
+
+  news_has_spread(city, from, announcement)
+  if city.offices[from] is some(office)
+      and office.heard.get(announcement.sender) is some(:two(first, second)) {
+    news_has_spread(city, from, Announcement { ..announcement, batch: first })
+    news_has_spread(city, from, Announcement { ..announcement, batch: second })
+  }
+}
+
+// An office holds only those of a colluder's batches that were announced in time, and has heard of
+// them all.
+proof fn colluder_gets_its_due(city: City, plan: Plan, id: OfficeId, sender: OfficeId) {
+  require city.is_settled(),
+    city.round > colluder_count(city.roles),
+    is_colluder(city.roles, sender)
+  require city.roles == plan.roles, city.has_played(plan), id < city.offices.size
+  claim if city.offices[id] is some(office) {
+    is_due(office.entry(sender), sender, said => is_announced(plan, said, city.round))
+  }
+
+  prove every move in plan.moves {
+    if move.round <= city.round and is_in_time(move, plan.roles) {
+      is_informed(city.offices[id], move.chain.announcement)
+    }
+  } by {
+    if move.to.first_where(to => is_honest(plan.roles, to)) is some(to) {
+      all_are_informed(city, to, move.chain.announcement)
+    }
+  }
+}

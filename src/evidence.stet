@@ -50,26 +50,35 @@ spec fn is_justified(event: Event, roles: [Role], events: [Event]) -> Bool {
   }
 }
 
-// Whether this is the entry that a sender is due, from an office that knew of just these events.
-spec fn is_entry_for(
-  entry: Entry,
-  sender: OfficeId,
-  id: OfficeId,
-  roles: [Role],
-  events: [Event],
-  rounds: Int,
-) -> Bool {
+// Whether the colluders can make this move count by themselves: an honest office gets it, with
+// enough of their own names for its round.
+spec fn is_in_time(move: Move, roles: [Role]) -> Bool {
+  has_enough_endorsers(move.chain, move.round)
+    and every endorser in move.chain.endorsers { is_colluder(roles, endorser) }
+    and any to in move.to { is_honest(roles, to) }
+}
+
+// Whether some move announces this in time, in one of the first `rounds` rounds.
+spec fn is_announced(plan: Plan, announcement: Announcement, rounds: Int) -> Bool {
+  any move in plan.moves {
+    move.chain.announcement == announcement
+      and move.round <= rounds
+      and is_in_time(move, plan.roles)
+  }
+}
+
+// Whether this is the entry that's due to a sender: silent if none of its batches counts, the batch
+// if just one does, and faulty if two do.
+spec fn is_due(entry: Entry, sender: OfficeId, counts: fn(Announcement) -> Bool) -> Bool {
   match entry {
-    :silent => every batch: Batch {
-      not knew(roles, events, id, Announcement { sender, batch }, rounds)
-    }
+    :silent => every batch: Batch { not counts(Announcement { sender, batch }) }
     :batch(listed) => every batch: Batch {
-      knew(roles, events, id, Announcement { sender, batch }, rounds) == (batch == listed)
+      counts(Announcement { sender, batch }) == (batch == listed)
     }
     :faulty => any first: Batch, second: Batch {
       first != second
-        and knew(roles, events, id, Announcement { sender, batch: first }, rounds)
-        and knew(roles, events, id, Announcement { sender, batch: second }, rounds)
+        and counts(Announcement { sender, batch: first })
+        and counts(Announcement { sender, batch: second })
     }
   }
 }

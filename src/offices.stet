@@ -96,6 +96,8 @@ pub fn Office.start_round(edit self, edit registry: Registry) -> List<Chain> {
     }
   }
 
+  claim every chain in result { chain.endorsers.has(@id) }
+
   // Every other office will find what it relays valid.
   claim if (old self).is_sound(old registry) {
     @is_sound(registry) and every chain in result { chain.is_valid(@round, registry) }

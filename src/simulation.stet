@@ -131,7 +131,19 @@ pub fn run(plan: Plan, edit network: Network) -> Outcome {
   claim every id in 0..plan.roles.size {
     every sender in 0..plan.roles.size {
       if result.lists[id] is some(list) {
-        is_entry_for(list[sender], sender, id, plan.roles, result.events, plan.rounds)
+        is_due(list[sender], sender, said => knew(plan.roles, result.events, id, said, plan.rounds))
+      }
+    }
+  }
+
+  // A colluder's entry depends on the plan alone. It's faulty in every list exactly when the moves
+  // announce two of its batches in time, even to different offices.
+  claim if plan.rounds > colluder_count(plan.roles) {
+    every id in 0..plan.roles.size {
+      every sender in 0..plan.roles.size {
+        if result.lists[id] is some(list) and plan.roles[sender] is :colluder {
+          is_due(list[sender], sender, said => is_announced(plan, said, plan.rounds))
+        }
       }
     }
   }
@@ -139,6 +151,7 @@ pub fn run(plan: Plan, edit network: Network) -> Outcome {
   var city = City.new(plan.roles)
   while city.round < plan.rounds {
     invariant city.roles == plan.roles and city.is_settled() and city.round <= plan.rounds
+    invariant city.has_played(plan)
 
     round = city.round + 1
     city.play_round(plan.moves.filter(move => move.round == round), edit network)
@@ -157,11 +170,24 @@ pub fn run(plan: Plan, edit network: Network) -> Outcome {
 
   prove if plan.rounds >= 1 { city.lists_honest_batches() } by { honest_batches_are_listed(city) }
 
+  prove every id in 0..plan.roles.size {
+    every sender in 0..plan.roles.size {
+      if plan.rounds > colluder_count(plan.roles)
+          and lists[id] is some(list)
+          and plan.roles[sender] is :colluder {
+        is_due(list[sender], sender, said => is_announced(plan, said, plan.rounds))
+      }
+    }
+  } by {
+    colluder_gets_its_due(city, plan, id, sender)
+  }
+
   Outcome { lists, events: city.events }
 }
 
 fn City.new(roles: [Role]) -> City {
   claim result.roles == roles and result.round == 0 and result.is_settled()
+  claim result.events.is_empty()
 
   registry = Registry.new()
   var seats = List<Office?>()
@@ -174,7 +200,17 @@ fn City.new(roles: [Role]) -> City {
 
 fn City.play_round(edit self, moves: [Move], edit network: Network) {
   proved require @is_settled()
-  claim @is_settled() and @roles == old @roles and @round == old @round + 1
+  claim @is_settled() and @follows(old self) and @round == old @round + 1
+  claim every move in moves {
+    if move.round == @round { @has_heard(move) }
+  }
+
+  // Each new event is of this round, and is about a move or an honest office's relay.
+  claim every event in @events {
+    (old @events).has(event)
+      or (event.round == @round
+        and (names_honest_office(event.chain, @roles) or sends(moves, event.chain, event.office)))
+  }
 
   from_colluders = @collude(moves)
   relays = @start_round()
@@ -191,6 +227,13 @@ fn City.play_round(edit self, moves: [Move], edit network: Network) {
 fn City.exchange(edit self, packets: [Packet], edit network: Network) {
   proved require @round >= 1
   claim every packet in packets { @has_taken_in(packet) }
+  claim every event in @events {
+    (old @events).has(event)
+      or (event.round == @round and any packet in packets {
+        packet.to == event.office and packet.chains.value.has(event.chain)
+      })
+  }
+
   claim @follows(old self) and @round == old @round and identical(@registry, old @registry)
 
   arrivals = network.carry(packets.size)
@@ -205,6 +248,24 @@ fn City.exchange(edit self, packets: [Packet], edit network: Network) {
 fn City.collude(edit self, moves: [Move]) -> List<Packet> {
   proved require @is_settled()
   claim @is_settled() and @roles == old @roles and @round == old @round
+  claim @events == old @events and identical(@offices, old @offices)
+
+  // The moves are sent as they're written, and the colluders' names in them are genuine.
+  claim every packet in result {
+    every chain in packet.chains.value { sends(moves, chain, packet.to) }
+  }
+
+  claim every move in moves {
+    every to in move.to {
+      any packet in result { packet.to == to and packet.chains.value.has(move.chain) }
+    }
+  }
+
+  claim every move in moves {
+    every endorser in move.chain.endorsers {
+      if is_colluder(@roles, endorser) { @registry.has(endorser, move.chain.announcement) }
+    }
+  }
 
   var packets = List<Packet>()
   for move in moves {
@@ -221,6 +282,9 @@ fn City.collude(edit self, moves: [Move]) -> List<Packet> {
 fn City.endorse_if_colluder(edit self, endorser: OfficeId, announcement: Announcement) {
   proved require @is_settled()
   claim @is_settled() and @roles == old @roles and @round == old @round
+  claim @events == old @events and identical(@offices, old @offices)
+  claim @registry.is_after(old @registry, endorser)
+  claim if is_colluder(@roles, endorser) { @registry.has(endorser, announcement) }
 
   if @roles.get(endorser) is some(:colluder) { @registry.endorse(endorser, announcement) }
 }
@@ -230,6 +294,15 @@ fn City.start_round(edit self) -> List<Frozen<List<Chain>>> {
   claim @follows(old self) and @round == old @round + 1 and result.size == @roles.size
   claim every id in 0..@roles.size {
     has_relayed(id, result[id].value, @round, old @registry, @registry)
+  }
+
+  claim every chains in result {
+    every chain in chains.value { names_honest_office(chain, @roles) }
+  }
+
+  claim @events == old @events
+  claim every id: OfficeId, announcement: Announcement {
+    if (old @registry).has(id, announcement) { @registry.has(id, announcement) }
   }
 
   @round += 1
@@ -284,6 +357,8 @@ fn address(relays: [Frozen<List<Chain>>]) -> List<Packet> {
     }
   }
 
+  claim every packet in result { relays.has(packet.chains) }
+
   var packets = List<Packet>()
   for from, chains in relays {
     if chains.is_empty() { continue }
@@ -298,6 +373,13 @@ fn address(relays: [Frozen<List<Chain>>]) -> List<Packet> {
 fn City.deliver(edit self, packet: Packet) {
   proved require @round >= 1
   claim @has_taken_in(packet)
+  claim every event in @events {
+    (old @events).has(event)
+      or (event.round == @round
+        and packet.to == event.office
+        and packet.chains.value.has(event.chain))
+  }
+
   claim @follows(old self) and @round == old @round and identical(@registry, old @registry)
 
   if edit @offices[packet.to] is some(office) {

@@ -28,13 +28,91 @@ data MoveSpec is Json {
   endorsers: List<Name>,
 }
 
+// Whether the source is a scenario file, and this is what it says.
+pub spec fn Scenario.is_read_from(self, source: [u8]) -> Bool {
+  any file: ScenarioFile { holds_file(source, file) and @matches(file) }
+}
+
+// Whether the source is this file in JSON, after any byte-order mark.
+spec fn holds_file(source: [u8], file: ScenarioFile) -> Bool {
+  is_utf8(json.unmarked(source)) and json.means_strictly(json.unmarked(source), file)
+}
+
+// The offices, the rounds and the scripted moves are the file's, and nothing is reordered.
+spec fn Scenario.matches(self, file: ScenarioFile) -> Bool {
+  @names.size == file.offices.size
+    and @plan.roles.size == file.offices.size
+    and @plan.rounds == (file.rounds else file.offices.size)
+    and @plan.moves.size >= file.moves.size
+    and every id, office in file.offices {
+      @names[id] == office.name and match @plan.roles[id] {
+        :honest(batch) => office.tactic is none and batch.value == office.comments
+        :colluder => office.tactic is not none
+      }
+    }
+    and every at, written in file.moves { is_written_as(@plan.moves[at], written, @names) }
+}
+
+spec fn is_written_as(move: Move, written: MoveSpec, names: [Text]) -> Bool {
+  move.round == written.round
+    and names.get(move.chain.announcement.sender) == written.sender
+    and move.chain.announcement.batch.value == written.comments
+    and are_named(move.to, written.to, names)
+    and are_named(move.chain.endorsers, written.endorsers, names)
+}
+
+spec fn are_named(ids: [OfficeId], written: [Name], names: [Text]) -> Bool {
+  ids.size == written.size and every at in 0..ids.size { names.get(ids[at]) == written[at] }
+}
+
+// What a file needs for it to be played.
+spec fn ScenarioFile.is_playable(self) -> Bool {
+  colluders = @offices.count(office => office.tactic is not none)
+  rounds = @rounds else @offices.size
+  @offices.all_distinct(office => office.name)
+    and colluders < @offices.size
+    and colluders < rounds
+    and (colluders > 0 or @moves.is_empty())
+    and every move in @moves {
+      1 <= move.round <= rounds
+        and @has_office(move.sender)
+        and every name in move.to { @has_office(name) }
+        and every name in move.endorsers { @has_office(name) }
+    }
+}
+
+spec fn ScenarioFile.has_office(self, name: Str) -> Bool {
+  any office in @offices { office.name == name }
+}
+
 pub fn parse(source: [u8]) -> Scenario {
+  claim if succeeds { result.is_read_from(source) }
+
+  // A well-formed file is refused only if it can't be played.
+  claim every file: ScenarioFile {
+    if holds_file(source, file) { succeeds == file.is_playable() }
+  }
+
   // This is what `simulation.run` needs for the honest offices to agree.
   claim if succeeds {
     result.plan.rounds > simulation.colluder_count(result.plan.roles)
   }
 
   file = json.decode_strict<ScenarioFile>(source) catch e { fail Invalid { message: "{e}" } }
+  resolve(file)
+}
+
+fn resolve(file: ScenarioFile) -> Scenario {
+  claim succeeds == file.is_playable()
+  claim if succeeds {
+    result.matches(file) and result.plan.rounds > simulation.colluder_count(result.plan.roles)
+  }
+
+  // The rest of the moves are the tactics'.
+  claim if succeeds {
+    result.plan.moves[file.moves.size..] == tactic_moves(file.offices, result.plan.roles)
+  }
+
   ids = number_offices(file.offices)
   roles = file.offices.map(office => office.role())
 
@@ -52,17 +130,48 @@ pub fn parse(source: [u8]) -> Scenario {
     fail Invalid { message: "there are moves, but no colluder to make them" }
   }
 
-  var moves = file.moves.map(move => move.resolve(ids, rounds))
-  for id, office in file.offices {
+  moves = file.moves.map(move => move.resolve(ids, rounds)) + tactic_moves(file.offices, roles)
+  Scenario { names: ids.keys(), plan: Plan { roles, rounds, moves } }
+}
+
+fn tactic_moves(offices: [OfficeSpec], roles: [Role]) -> List<Move> {
+  // Each tactic is played with its own office's id and comments, and no move comes from elsewhere.
+  claim every id, office in offices {
+    if office.tactic is some(tactic) {
+      every move in tactic.moves(id, Frozen.of(office.comments), roles) { result.has(move) }
+    }
+  }
+
+  claim every move in result {
+    any id, office in offices {
+      office.tactic is some(tactic)
+        and tactic.moves(id, Frozen.of(office.comments), roles).has(move)
+    }
+  }
+
+  var moves = List<Move>()
+  for id, office in offices {
     if office.tactic is some(tactic) {
       moves.append(tactic.moves(id, Frozen.of(office.comments), roles))
     }
   }
 
-  Scenario { names: ids.keys(), plan: Plan { roles, rounds, moves } }
+  moves
+}
+
+// Whether each id leads back to its own name.
+spec fn is_index_of(ids: Map<Text, OfficeId>, names: [Text]) -> Bool {
+  every name, id in ids { names.get(id) == name }
 }
 
 fn number_offices(offices: [OfficeSpec]) -> Map<Text, OfficeId> {
+  claim succeeds == offices.all_distinct(office => office.name)
+  claim if succeeds {
+    result.size == offices.size and every id, office in offices {
+      result.entry_list()[id].key == office.name and result.entry_list()[id].value == id
+    }
+  }
+
   var ids = Map<Text, OfficeId>()
   for id, office in offices {
     if ids.has(office.name) {
@@ -80,6 +189,15 @@ fn OfficeSpec.role(self) -> Role {
 }
 
 fn MoveSpec.resolve(self, ids: Map<Text, OfficeId>, rounds: Size) -> Move {
+  claim succeeds
+    == (1 <= @round <= rounds
+      and ids.has(@sender)
+      and every name in @to { ids.has(name) }
+      and every name in @endorsers { ids.has(name) })
+  claim every names: List<Text> {
+    if succeeds and is_index_of(ids, names) { is_written_as(result, self, names) }
+  }
+
   if not 1 <= @round <= rounds {
     fail Invalid { message: "a move is in round {@round}, but the rounds are 1 to {rounds}" }
   }

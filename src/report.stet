@@ -1,4 +1,6 @@
 // Words the result of a simulation for a person to read.
+part wording
+
 import ./network { Traffic }
 import ./offices { Entry }
 import ./scenario { Scenario }
@@ -24,12 +26,16 @@ pub fn event_line(event: Event, names: [Text]) -> Text {
 }
 
 pub fn closing_list(owner: Str, list: ClosingList, names: [Text]) -> Text {
+  claim list.size <= names.size and result == shown_list(owner, list, names)
+
   var text = "\nClosing list of {owner}\n"
   for sender, entry in list { text.add("  {names[sender]}: {describe(entry)}") }
   text
 }
 
 fn describe(entry: Entry) -> Text {
+  claim result == shown_entry(entry)
+
   match entry {
     :silent => "silent, no batch in time\n"
     :faulty => "FAULTY, announced two batches\n"
@@ -44,8 +50,15 @@ fn describe(entry: Entry) -> Text {
 // Anyone can submit a comment, so one mustn't be able to pass for another line of the list, or
 // control the terminal. Different comments still print differently.
 fn quoted(comment: Str) -> Text {
+  claim result == shown_comment(comment)
+
+  // It stays on its own line, and has no ASCII control character.
+  claim every byte in result.bytes { byte >= ' ' and byte != 0x7f }
+
   var text = "\""
   for c in comment.chars {
+    invariant text.bytes + shown_chars(_rest) == ['"'] + shown_chars(comment)
+
     if c is '"' | '\\' {
       text.push('\\')
       text.push_char(c)

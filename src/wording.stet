@@ -1,0 +1,42 @@
+// What the printed lists have to say, for the claims in report.stet and main.stet. None of this is
+// compiled into the program.
+part of report
+
+// Every honest office's list, in the order of the offices, each under its own name.
+pub spec fn shown_lists(lists: [ClosingList?], names: [Text]) -> [u8] {
+  range_list(0, min(lists.size, names.size)).flat_map(id => match lists[id] {
+    some(list) => shown_list(names[id], list, names)
+    none => []
+  })
+}
+
+spec fn shown_list(owner: Str, list: [Entry], names: [Text]) -> [u8] {
+  "\nClosing list of {owner}\n".bytes + range_list(0, min(list.size, names.size))
+    .flat_map(sender => "  {names[sender]}: ".bytes + shown_entry(list[sender]))
+}
+
+spec fn shown_entry(entry: Entry) -> [u8] {
+  match entry {
+    :silent => "silent, no batch in time\n".bytes
+    :faulty => "FAULTY, announced two batches\n".bytes
+    :batch(batch) => decimal_with_commas(batch.size)
+      + (if batch.size == 1 { " comment\n" } else { " comments\n" }).bytes
+      + batch.value.flat_map(comment => "    ".bytes + shown_comment(comment) + ['\n'])
+  }
+}
+
+spec fn shown_comment(comment: [u8]) -> [u8] { ['"'] + shown_chars(comment) + ['"'] }
+
+spec fn shown_chars(text: [u8]) -> [u8] { utf8_chars(text).flat_map(code => shown_char(code)) }
+
+spec fn shown_char(code: Int) -> [u8] {
+  if not 0 <= code <= 0x10ffff { return [] }
+  c = Char.of(u32(code)) else return []
+  match c {
+    '"' => `\"`.bytes
+    '\\' => `\\`.bytes
+    '\n' => `\n`.bytes
+    _ if c.is_unsafe_to_print() => `\u{`.bytes + code.hex(4).bytes + ['}']
+    else => "{c}".bytes
+  }
+}

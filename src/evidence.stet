@@ -82,3 +82,25 @@ spec fn is_due(entry: Entry, sender: OfficeId, counts: fn(Announcement) -> Bool)
     }
   }
 }
+
+// Whether these are the lists that the spec calls for. Each honest office has the same one, with
+// every honest office's batch, and the entry that each colluder's moves earn.
+pub spec fn Plan.calls_for(self, lists: [ClosingList?]) -> Bool {
+  lists.size == @roles.size
+    and every id in 0..@roles.size {
+      match lists[id] {
+        none => @roles[id] is :colluder
+        some(list) => @roles[id] is :honest(_)
+          and list.size == @roles.size
+          and every sender in 0..@roles.size {
+            match @roles[sender] {
+              :honest(batch) => list[sender] == :batch(batch)
+              :colluder => is_due(list[sender], sender, said => is_announced(self, said, @rounds))
+            }
+          }
+      }
+    }
+    and every one in lists {
+      every other in lists { one is none or other is none or one == other }
+    }
+}

@@ -5,7 +5,7 @@ import system
 import ./network { Network }
 import ./report
 import ./scenario { Scenario }
-import ./simulation
+import ./simulation { ClosingList, Event }
 
 // Simulates the offices in a scenario, and prints each honest office's closing list.
 data Options {
@@ -19,30 +19,71 @@ data Options {
 Options is cli.Cli { file as "FILE", loss as "--loss PERCENT" }
 
 fn read_scenario(file: cli.FileOrDash) -> Scenario {
+  claim if succeeds {
+    any io.Reader.read_all returned source { result.is_read_from(source) }
+  }
+
   var reader = io.reader_or_stdin(file.path())
   scenario.parse(reader.read_all())
 }
 
-fn simulate_and_print(scene: Scenario, options: Options) {
-  var links = Network.new(options.loss, options.tries, options.seed)
-  outcome = simulation.run(scene.plan, edit links)
-  io.with_stdout(print => {
-    print(report.heading(scene))
-    if options.trace {
-      for event in outcome.events { print(report.event_line(event, scene.names)) }
-    }
-
-    for id, list in outcome.lists {
-      if list is some(entries) {
-        print(report.closing_list(scene.names[id], entries, scene.names))
+// Whether the output ends with the lists that the scenario calls for and the network's counts.
+// Without a trace, only the heading comes before them.
+spec fn has_printed_lists(scene: Scenario, is_traced: Bool) -> Bool {
+  io.printed() is some(output) and any simulation.run returned outcome {
+    scene.plan.calls_for(outcome.lists) and any report.heading returned heading {
+      any report.traffic returned counts {
+        ending = report.shown_lists(outcome.lists, scene.names) + counts.bytes
+        if is_traced { output.ends_with(ending) } else { output == heading.bytes + ending }
       }
     }
+  }
+}
 
-    print(report.traffic(links.traffic))
-  })
+fn simulate_and_print(scene: Scenario, options: Options) {
+  proved require scene.plan.rounds > simulation.colluder_count(scene.plan.roles)
+  claim if succeeds { has_printed_lists(scene, options.trace) }
+
+  var links = Network.new(options.loss, options.tries, options.seed)
+  outcome = simulation.run(scene.plan, edit links)
+  print(report.heading(scene))
+  if options.trace { print_trace(outcome.events, scene.names) }
+  print_lists(outcome.lists, scene.names)
+  print(report.traffic(links.traffic))
+}
+
+fn print(text: Str) {
+  claim if succeeds { io.printed() == text.bytes }
+
+  io.with_stdout(add => add(text))
+}
+
+fn print_trace(events: [Event], names: [Text]) {
+  io.with_stdout(add => for event in events { add(report.event_line(event, names)) })
+}
+
+fn print_lists(lists: [ClosingList?], names: [Text]) {
+  claim if succeeds { io.printed() == report.shown_lists(lists, names) }
+
+  for id, list in lists {
+    invariant io.printed() == report.shown_lists(lists[..id], names)
+
+    if list is some(entries) { print(report.closing_list(names[id], entries, names)) }
+  }
 }
 
 fn main() -> u8 {
+  // A run that succeeds has printed the right lists for the bytes that it read.
+  claim if result == 0 {
+    any cli.read<Options> returned options {
+      any io.Reader.read_all returned source {
+        any read_scenario returned scene {
+          scene.is_read_from(source) and has_printed_lists(scene, options.trace)
+        }
+      }
+    }
+  }
+
   options = cli.read<Options>("endorse") catch e { return cli.report(e) }
   scene = read_scenario(options.file) catch e {
     return match e {

@@ -129,6 +129,43 @@ test "a trace shows what was accepted and refused, round by round" with scenario
   })
 }
 
+test "a trace comes before the lists, leaves out old news, and repeats a refusal" with scenarios {
+  source = """
+    \{
+      "offices": [\{"name": "b", "tactic": "silent"}, \{"name": "a"}],
+      "moves": [
+        \{"round": 1, "to": ["a", "a"], "sender": "b", "comments": ["x"], "endorsers": ["b"]},
+        \{"round": 2, "to": ["a"], "sender": "b", "comments": ["x"], "endorsers": []},
+        \{"round": 2, "to": ["a", "a"], "sender": "b", "comments": [], "endorsers": ["a", "b"]}
+      ]
+    }
+    """
+  expected = """
+    2 offices, 1 colluder, 2 rounds
+    round 1: a accepts 1 comment from b [b]
+    round 2: a refuses 0 comments from b [a > b]: it doesn't start with its sender
+    round 2: a refuses 0 comments from b [a > b]: it doesn't start with its sender
+
+    Closing list of a
+      b: 1 comment
+        "x"
+      a: 0 comments
+
+    Network: 7 packets, 0 retries, 0 duplicates
+
+    """
+  with_tool(() => {
+    expect run_command("- --trace --loss 0", input: source) == CommandResult { stdout: expected }
+  })
+}
+
+test "the options default to what the README says" with scenarios {
+  with_tool(() => {
+    expect run_command("city.json --trace") == run_command("city.json --trace --loss 20 --seed 1")
+    expect run_command("city.json --loss 100") == output("20 packets, 60 retries, 0 duplicates")
+  })
+}
+
 test "a bad file or option prints no list, and exits with 2" with scenarios {
   with_tool(() => {
     expect run_command("x")

@@ -21,6 +21,14 @@ test "a lost acknowledgment makes a packet arrive twice" {
   expect network.traffic.duplicates == arrivals.size - 100
 }
 
+// Of first tries, 30% are lost, and 21% arrive and lose their acknowledgment.
+test "packets and acknowledgments are each lost as often as the loss says" {
+  var network = Network.new(30, 2, seed: 1)
+  _ = network.carry(2000)
+  expect 950 <= network.traffic.retries <= 1090
+  expect 365 <= network.traffic.duplicates <= 475
+}
+
 test "each packet arrives, within its tries" (
   loss: Percent,
   tries: FewTries,

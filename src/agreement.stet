@@ -183,12 +183,13 @@ spec fn City.has_played(self, plan: Plan) -> Bool {
     }
 }
 
-// An office that has heard of an announcement holds it, or holds two others. Either has spread.
+// What one honest office has heard, every other has heard too.
 proof fn all_are_informed(city: City, from: OfficeId, announcement: Announcement) {
   require city.is_settled(), city.round > colluder_count(city.roles), is_honest(city.roles, from)
   require is_informed(city.offices[from], announcement)
   claim every to in 0..city.offices.size { is_informed(city.offices[to], announcement) }
 
+  // If it holds this one, that has spread. If it holds two others, everyone has marked the sender.
   news_has_spread(city, from, announcement)
   if city.offices[from] is some(office)
       and office.heard.get(announcement.sender) is some(:two(first, second)) {

@@ -309,9 +309,6 @@ fn City.start_round(edit self) -> List<Frozen<List<Chain>>> {
   var relays = List<Frozen<List<Chain>>>()
   for id in 0..@offices.size {
     invariant are_seated(@offices, @roles) and relays.size == id
-    invariant every other: OfficeId, announcement: Announcement {
-      other < @roles.size or not @registry.has(other, announcement)
-    }
 
     invariant every other in 0..@offices.size {
       every announcement: Announcement {

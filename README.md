@@ -47,20 +47,35 @@ For any other attack, list the colluders' `moves`. A move can name any endorsers
 Every office relays every batch to every other, so the time grows with the cube of the number of offices, times the size of a batch. 500 offices with one comment each, or 100 with 1,000 each, take about five seconds.
 
 ## What's proved
-These hold of the lists that the simulation computes, for any number of offices, any moves by the colluders, and any seed, loss and number of tries:
-- Honest offices finish with identical lists, if there are more rounds than colluders. A scenario with fewer is always refused.
-- Every honest office's list has every honest office's batch, unchanged. So an honest office is never marked as having sent two.
-- An office accepts a batch that's news to it exactly when the chain has at least as many endorsers as the round's number, all distinct and genuine, starting with the sender.
-- An office lists a sender as faulty exactly when it has accepted two different batches from that sender.
-- An honest office's endorsement is only ever on a batch that it accepted, or announced, from that sender.
+**From the file to the output.** Whenever the command exits with 0, it has printed a list for each honest office in the file that it read, and for no other. For any number of offices, any moves by the colluders, and any seed, loss and number of tries:
+- The lists are identical.
+- Every list has every honest office's batch under that office's name, with the file's comments in the file's order. So an honest office is never marked as having sent two.
+- A colluder is listed as faulty if the moves announce two of its batches in time, with its batch if they announce just one, and otherwise as silent. A move is in time if it goes to an honest office with as many distinct colluders' names as the round's number, starting with the sender, and no other name. The same comments in another order are another batch.
+- Each comment is printed in quotes on a line of its own, with no ASCII control character.
+
+**Reading a scenario.**
+- The offices, their comments, the rounds and the scripted moves are the file's. The only other moves are the tactics', each played with its own office's comments. Which moves a tactic makes is only tested.
+- A file with the right fields and printable names is refused exactly when two offices share a name, none is honest, there are no more rounds than colluders, there are moves but no colluder, or a move names an unknown office or a round that isn't played.
+
+**In every run.**
+- Every batch that an office lists for another sender, and each of a faulty sender's two, came by a chain that the office accepted. An office that accepts two different batches from a sender lists it as faulty.
+- Every accepted chain has at least as many distinct endorsers as the number of its round, starting with the sender. Each honest endorser had announced that batch itself, or accepted it from that sender in an earlier round.
+- An office accepts any such chain that's news to it, if the endorsements are genuine.
 - The simulated network delivers every packet within its round.
 
-The proofs are about runs that finish, and about this simulator: a registry stands in for signatures, and the network never loses a packet's last try.
+**Where the proofs stop.** They're about runs that finish: they don't rule out a crash, or say how long a run takes. They're about this simulator, in which a registry stands in for signatures and the network never loses a packet's last try. They assume the claims of Stet's own library, such as its JSON reader's. No rule rests on a check at run time.
 
 ## What's only tested
-- That the colluders' moves are sent as written, and what each tactic does. Generated runs are compared with a model of the textbook protocol.
-- Reading the scenario's offices and comments, and printing the lists, the trace and the network's counts.
-- That the network really loses, repeats and reorders packets, within the limit on tries.
+- Which moves each tactic makes, and what the honest offices see of them, round by round. So the table of tactics above is tested, and not proved.
+- That the command opens the file that it's given, its options and their defaults, its exit codes and its messages.
+- Which names count as printable, and that unknown fields are refused.
+- The heading, the trace and the network's counts. With `--trace`, the proof only says that the lists and the counts come last.
+- That different comments print differently, and that unsafe characters beyond ASCII never reach the output.
+- That the network really loses, repeats and reorders packets, at the given rate and within the limit on tries.
+
+Generated files of up to nine offices also go through the whole command, and are compared with a model of the textbook protocol.
 
 ## The code
-In src/, chains.stet has endorsements and the rule for a valid chain, and offices.stet has the rules that one office follows. simulation.stet plays the rounds over network.stet, and agreement.stet proves that the lists agree. The other files read scenarios, expand tactics and print.
+In src/, chains.stet has endorsements and the rule for a valid chain, and offices.stet has the rules that one office follows. simulation.stet plays the rounds over network.stet. The other files read scenarios, expand tactics and print.
+
+Three files are only for proofs. evidence.stet says when a batch counts, wording.stet says how a list is printed, and agreement.stet has the argument that the lists are right. To read the claims, start with `main` and `simulation.run`.

@@ -47,10 +47,10 @@ For any other attack, list the colluders' `moves`. A move can name any endorsers
 Every office relays every batch to every other, so the time grows with the cube of the number of offices, times the size of a batch. 500 offices with one comment each, or 100 with 1,000 each, take about five seconds.
 
 ## What's proved
-**From the file to the output.** Whenever the command exits with 0, it has printed a list for each honest office in the file that it read, and for no other. For any number of offices, any moves by the colluders, and any seed, loss and number of tries:
+**From the file to the output.** Whenever the command runs a scenario and exits with 0, it has printed a list for each honest office in the file that it read, and for no other. For any number of offices, any moves by the colluders, and any seed, loss and number of tries:
 - The lists are identical.
 - Every list has every honest office's batch under that office's name, with the file's comments in the file's order. So an honest office is never marked as having sent two.
-- A colluder is listed as faulty if the moves announce two of its batches in time, with its batch if they announce just one, and otherwise as silent. A move is in time if it goes to an honest office with as many distinct colluders' names as the round's number, starting with the sender, and no other name. The same comments in another order are another batch.
+- A colluder is listed as faulty if the moves announce two of its batches in time, with its batch if they announce just one, and otherwise as silent. A move is in time if it goes to an honest office with at least as many distinct colluders' names as the round's number, starting with the sender, and no other name. The same comments in another order are another batch.
 - Each comment is printed in quotes on a line of its own, with no ASCII control character.
 
 **Reading a scenario.**
@@ -67,7 +67,7 @@ Every office relays every batch to every other, so the time grows with the cube 
 
 ## What's only tested
 - Which moves each tactic makes, and what the honest offices see of them, round by round. So the table of tactics above is tested, and not proved.
-- That the command opens the file that it's given, its options and their defaults, its exit codes and its messages.
+- That the command opens the file that it's given, and exits with 0 if it's a good one. The same goes for its options and their defaults, its other exit codes and its messages.
 - Which names count as printable, and that unknown fields are refused.
 - The heading, the trace and the network's counts. With `--trace`, the proof only says that the lists and the counts come last.
 - That different comments print differently, and that unsafe characters beyond ASCII never reach the output.

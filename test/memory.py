@@ -22,7 +22,42 @@ def city(honest, colluders, tactic):
     return {"offices": offices}
 
 
+failures = []
+
 # Each honest office refuses each colluder's forgery about ten times.
 lossy = ["--loss", "99", "--tries", "1000"]
 extra = peak_mb(city(20, 400, "frame"), *lossy) - peak_mb(city(20, 400, "silent"), *lossy)
-assert extra < 60, f"forgeries on a lossy network took {extra} MB"
+if extra >= 30:
+    failures.append(f"forgeries on a lossy network: {extra} MB")
+
+# However long a chain is, and whatever becomes of it, hearing it again takes very little memory.
+# A copy of this chain for each of 5,000 arrivals would take 80 MB.
+NAMES = [f"c{number}" for number in range(2000)]
+FATES = {
+    "accepted": (1, NAMES),
+    "too short": (len(NAMES) + 1, NAMES),
+    "wrong start": (1, NAMES[::-1]),
+    "repeated name": (1, NAMES + ["c0"]),
+    "forged": (1, NAMES + ["h0"]),
+}
+REPEATS = {
+    "sent again": (2500, ["--loss", "0"]),
+    "sent again, with a trace": (2500, ["--loss", "0", "--trace"]),
+    "repeated by the network": (25, ["--loss", "99", "--tries", "1000000"]),
+}
+
+
+def sending(number, endorsers, times):
+    to = ["h0", "h1"] * times
+    move = {"round": number, "to": to, "sender": "c0", "comments": ["x"], "endorsers": endorsers}
+    return {**city(2, len(NAMES), "silent"), "moves": [move]}
+
+
+for fate, (number, endorsers) in FATES.items():
+    once = peak_mb(sending(number, endorsers, 1), "--loss", "0")
+    for how, (times, options) in REPEATS.items():
+        extra = peak_mb(sending(number, endorsers, times), *options) - once
+        if extra >= 30:
+            failures.append(f"{fate}, {how}: {extra} MB")
+
+assert not failures, "\n".join(failures)

@@ -59,7 +59,7 @@ proof fn has_honest_endorser(city: City, chain: Chain) {
 
   spec colluders = colluder_ids(city.roles)
   if every id in chain.endorsers { colluders.has(id) } {
-    pigeonhole(chain.endorsers, id => id, colluders)
+    pigeonhole(chain.endorsers.value, id => id, colluders)
   }
 }
 

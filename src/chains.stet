@@ -11,8 +11,9 @@ pub type Batch = Frozen<List<Text>>
 pub data Announcement { sender: OfficeId, batch: Batch }
 
 // What offices send to each other. Anyone can write any names in a chain, so only the Registry can
-// tell whether they're genuine.
-pub data Chain { announcement: Announcement, endorsers: List<OfficeId> }
+// tell whether they're genuine. Every copy of a chain shares its names, since a long one can arrive
+// many times at each office, and each arrival may be kept for the trace.
+pub data Chain { announcement: Announcement, endorsers: Frozen<List<OfficeId>> }
 
 // Stands in for unforgeable signatures, by remembering who really endorsed what.
 pub type Registry { endorsers: Map<Announcement, Set<OfficeId>> = Map() }
@@ -82,8 +83,8 @@ pub fn Chain.flaw(self, round: Int, registry: Registry) -> Flaw? {
 
   if @endorsers.size < round { return :too_short }
   if @endorsers.first() != @announcement.sender { return :wrong_start }
-  if has_repeats(@endorsers) { return :repeated_endorser }
-  if not registry.has_all(@endorsers, @announcement) { return :forged }
+  if has_repeats(@endorsers.value) { return :repeated_endorser }
+  if not registry.has_all(@endorsers.value, @announcement) { return :forged }
   none
 }
 

@@ -68,7 +68,7 @@ fn DraftMove.resolve(self, office_count: Size, colluders: [OfficeId], rounds: Si
   if @also_to is some(id) { to.push(id % office_count) }
 
   announcement = Announcement { sender: endorsers[0], batch: @bundle.batch() }
-  Move { round, to, chain: Chain { announcement, endorsers } }
+  Move { round, to, chain: Chain { announcement, endorsers: Frozen.of(endorsers) } }
 }
 
 data FileOffice is Json { name: Text, comments: List<Text>, tactic: Text? }

@@ -11,5 +11,5 @@ pub fn announcement(sender: OfficeId, comment: Str) -> Announcement {
 }
 
 pub fn chain(sender: OfficeId, comment: Str, endorsers: [OfficeId]) -> Chain {
-  Chain { announcement: announcement(sender, comment), endorsers }
+  Chain { announcement: announcement(sender, comment), endorsers: Frozen.of(endorsers) }
 }

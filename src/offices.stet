@@ -79,7 +79,9 @@ pub fn Office.new(id: OfficeId, batch: Batch) -> Office {
     id,
     round: 0,
     heard: Map.of_pairs([(id, Heard.one(batch))]),
-    to_relay: [Chain { announcement: Announcement { sender: id, batch }, endorsers: [] }],
+    to_relay: [
+      Chain { announcement: Announcement { sender: id, batch }, endorsers: Frozen.of([]) },
+    ],
   }
 }
 
@@ -109,12 +111,12 @@ pub fn Office.start_round(edit self, edit registry: Registry) -> List<Chain> {
   for at, chain in accepted {
     invariant every done in 0..at {
       relayed[done].announcement == accepted[done].announcement
-        and relayed[done].endorsers == accepted[done].endorsers + [@id]
+        and relayed[done].endorsers.value == accepted[done].endorsers.value + [@id]
         and registry.has(@id, accepted[done].announcement)
     }
 
     registry.endorse(@id, chain.announcement)
-    relayed.push(Chain { ..chain, endorsers: chain.endorsers + [@id] })
+    relayed.push(Chain { ..chain, endorsers: Frozen.of(chain.endorsers.value + [@id]) })
   }
 
   relayed

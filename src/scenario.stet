@@ -58,7 +58,7 @@ spec fn is_written_as(move: Move, written: MoveSpec, names: [Text]) -> Bool {
     and names.get(move.chain.announcement.sender) == written.sender
     and move.chain.announcement.batch.value == written.comments
     and are_named(move.to, written.to, names)
-    and are_named(move.chain.endorsers, written.endorsers, names)
+    and are_named(move.chain.endorsers.value, written.endorsers, names)
 }
 
 spec fn are_named(ids: [OfficeId], written: [Name], names: [Text]) -> Bool {
@@ -206,7 +206,7 @@ fn MoveSpec.resolve(self, ids: Map<Text, OfficeId>, rounds: Size) -> Move {
   Move {
     round: @round,
     to: @to.map(name => id_of(name, ids)),
-    chain: Chain { announcement, endorsers: @endorsers.map(name => id_of(name, ids)) },
+    chain: Chain { announcement, endorsers: Frozen.of(@endorsers.map(name => id_of(name, ids))) },
   }
 }
 

@@ -31,7 +31,7 @@ test "a sender who tells two offices different things is faulty in both lists" {
 // Office 2 announces these comments to one office, in the first round.
 fn announce(comments: [Str], to: OfficeId) -> Move {
   announcement = Announcement { sender: 2, batch: batch_of(comments) }
-  Move { round: 1, to: [to], chain: Chain { announcement, endorsers: [2] } }
+  Move { round: 1, to: [to], chain: Chain { announcement, endorsers: Frozen.of([2]) } }
 }
 
 test "two batches are the same only if they have the same comments in the same order" {
@@ -112,7 +112,7 @@ test "the lists match the textbook protocol's, and agree if there are enough rou
   Outcome { lists, events } = run(plan, edit lossy)
   expect lists == model(plan)
   for event in events.filter(event => event.flaw is none) {
-    expect Set.of(event.chain.endorsers).size >= event.round
+    expect Set.of(event.chain.endorsers.value).size >= event.round
     expect event.chain.endorsers[0] == event.chain.announcement.sender
   }
 

@@ -45,5 +45,5 @@ pub fn Tactic.moves(self, id: OfficeId, batch: Batch, roles: [Role]) -> List<Mov
 }
 
 fn send(round: Int, to: [OfficeId], announcement: Announcement, endorsers: [OfficeId]) -> Move {
-  Move { round, to, chain: Chain { announcement, endorsers } }
+  Move { round, to, chain: Chain { announcement, endorsers: Frozen.of(endorsers) } }
 }

@@ -43,11 +43,15 @@ test "each other tactic makes exactly these moves" {
   expect Tactic.selfish.moves(2, batch("x"), roles()) == [announce]
   expect Tactic.two_faced.moves(2, batch("x"), roles()) == [
     Move { round: 1, to: [1], chain: chain(2, "x", [2]) },
-    Move { round: 1, to: [3], chain: Chain { announcement: second, endorsers: [2] } },
+    Move { round: 1, to: [3], chain: Chain { announcement: second, endorsers: Frozen.of([2]) } },
   ]
   expect Tactic.double_cross.moves(2, batch("x"), roles()) == [
     announce,
-    Move { round: 3, to: [1], chain: Chain { announcement: second, endorsers: [2, 0, 4] } },
+    Move {
+      round: 3,
+      to: [1],
+      chain: Chain { announcement: second, endorsers: Frozen.of([2, 0, 4]) },
+    },
   ]
   expect Tactic.too_late.moves(2, batch("x"), roles()) == [
     Move { round: 4, to: [1], chain: chain(2, "x", [2, 0, 4]) },

@@ -26,7 +26,7 @@ pub fn model(plan: Plan) -> List<ClosingList?> {
 
     for move in plan.moves.filter(move => move.round == round) {
       said = move.chain.announcement
-      sent.push((move.to, said.sender, said.batch, move.chain.endorsers))
+      sent.push((move.to, said.sender, said.batch, move.chain.endorsers.value))
     }
 
     for (recipients, sender, content, names) in sent {

@@ -38,7 +38,8 @@ spec fn holds_file(source: [u8], file: ScenarioFile) -> Bool {
   is_utf8(json.unmarked(source)) and json.means_strictly(json.unmarked(source), file)
 }
 
-// The offices, the rounds and the scripted moves are the file's, and nothing is reordered.
+// The offices, the rounds and the scripted moves are the file's, and nothing is reordered. The rest
+// of the moves are the tactics'.
 spec fn Scenario.matches(self, file: ScenarioFile) -> Bool {
   @names.size == file.offices.size
     and @plan.roles.size == file.offices.size
@@ -51,6 +52,7 @@ spec fn Scenario.matches(self, file: ScenarioFile) -> Bool {
       }
     }
     and every at, written in file.moves { is_written_as(@plan.moves[at], written, @names) }
+    and @plan.moves[file.moves.size..] == tactic_moves(file.offices, @plan.roles)
 }
 
 spec fn is_written_as(move: Move, written: MoveSpec, names: [Text]) -> Bool {
@@ -106,11 +108,6 @@ fn resolve(file: ScenarioFile) -> Scenario {
   claim succeeds == file.is_playable()
   claim if succeeds {
     result.matches(file) and result.plan.rounds > simulation.colluder_count(result.plan.roles)
-  }
-
-  // The rest of the moves are the tactics'.
-  claim if succeeds {
-    result.plan.moves[file.moves.size..] == tactic_moves(file.offices, result.plan.roles)
   }
 
   ids = number_offices(file.offices)

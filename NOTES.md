@@ -18,6 +18,7 @@
 - An office with no comments announces an empty batch, which isn't the same as being silent.
 - A chain that repeats a name or has any forged one is refused whole, even if the rest would be enough.
 - An endorsement covers the sender and the batch, and not its place in a chain, so colluders may reorder or shorten a chain.
+- Colluders can use an honest endorsement in the round in which it's made. So a `frame` whose comments are the same as its victim's, as when neither has any, forges nothing and isn't refused.
 - An office ignores a batch that it already holds, and any more from a sender that it has marked as faulty. The trace leaves those out, but shows a refused chain each time that it arrives.
 - A colluder's batch is listed like anyone else's if it's the only one that arrives in time. Forging a chain marks nobody, since it's no evidence of who made it.
 - A scenario needs an honest office, and needs a colluder if it has moves. Unknown fields, and moves that name an unknown office or a round that isn't played, are refused.

@@ -19,7 +19,7 @@ Three of that example's five offices collude. Both honest offices finish with th
         "A new tram line"
       depot: silent, no batch in time
 
-`--trace` also prints each chain that an honest office accepts or refuses. `--loss` is the percent of packets and acknowledgments that are lost (20 by default), `--tries` is how often a packet can be sent in a round (4), and `--seed` chooses the losses and the order of arrival (1). The exit code is 2 for a bad option or scenario, and 3 if the output couldn't be written.
+`--trace` also prints each chain that an honest office accepts or refuses. `--loss` is the percent of packets and acknowledgments that are lost (20 by default), `--tries` is how often a packet can be sent in a round (4), and `--seed` chooses the losses and the order of arrival (1). The exit code is 2 for a bad option or scenario, 3 if the output couldn't be written, and 141 if its reader stopped early, as `head` does.
 
 ## Scenarios
 A scenario is a JSON file, or `-` for standard input. Each of its `offices` has a `name` and its `comments`. `rounds` has to be more than the number of colluders, and is the number of offices if it's left out. An office with a `tactic` is a colluder:

@@ -158,3 +158,12 @@ test "every honest office sees a frame, and refuses it only because it's forged"
     expect outcome.lists[event.chain.announcement.sender] is not none
   }
 }
+
+test "a frame with the victim's own comments is a true relay, even in the first round" {
+  var links = Network.new(0, 1, seed: each(0..8))
+  moves = Tactic.frame.moves(2, batch("a"), roles())
+  outcome = simulation.run(Plan { roles: roles(), rounds: 4, moves }, edit links)
+  list: List<Entry> = [:silent, :batch(batch("a")), :silent, :batch(batch("b")), :silent]
+  expect refusals(outcome).is_empty()
+  expect outcome.lists == [none, some(list), none, some(list), none]
+}

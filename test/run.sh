@@ -25,3 +25,9 @@ if [ -w /dev/full ]; then
   "$PROGRAM" city.json > /dev/full 2> err || code=$?
   test "$code" = 3
 fi
+
+# A reader that stops early ends the program quietly. The list is too long to fit in the pipe.
+printf '{"offices": [{"name": "solo", "comments": ["%02000000d"]}]}' 0 > long.json
+{ "$PROGRAM" long.json 2> err || echo $? > code; } | head -n 1 > out
+test "$(cat code)" = 141
+test ! -s err

@@ -1,6 +1,8 @@
 # Notes
 
 ## Open questions
+- **Should a name that can pass for another be refused?** Whoever writes the scenario is trusted with the names, which are compared exactly and printed as they are. So a two-faced colluder named `north` plus a zero-width space gets a line that reads `north: FAULTY, announced two batches`, beside the honest north's own. A name with `: ` in it, or with leading spaces and a quote, can mislead too. If offices choose their own names, allow only a small alphabet, or print each office's number.
+- **Should `rounds`, `--tries` or the number of offices have a limit?** The spec gives none, so there is none, and every round and try is played even if nothing happens in it. On the example, 100 million rounds take 5 seconds, 100 million tries with `--loss 100` take 13, and the largest values never finish. README.md gives the cost of many offices. The alternative is to refuse more than some limit.
 - **What if a message between honest offices misses its round?** The spec says "retries within bounded rounds", and Dolev-Strong promises nothing if a round's messages don't arrive in it. So the simulated network may lose every try of a packet but the round's last. A longer outage isn't simulated.
 - **How many rounds?** The spec says "a fixed number". Agreement needs more rounds than there are colluders, so a scenario with fewer is refused.
 - **What does the list say of a sender who announced nothing in time?** The spec only covers one who announced two batches. A silent sender is listed as silent and not as faulty, since nobody holds evidence against it.

@@ -44,13 +44,13 @@ For any other attack, list the colluders' `moves`. A move can name any endorsers
       ]
     }' | tmp/main - --trace
 
-Every office relays every batch to every other, so the time grows with the cube of the number of offices, times the size of a batch. 500 offices with one comment each, or 100 with 1,000 each, take about five seconds.
+Every office relays every batch to every other, so the time grows with the cube of the number of offices, times the size of a batch. 500 offices with one comment each, or 100 with 1,000 each, take a few seconds, and twice as many offices take 20 to 40 seconds. A packet that arrives again is read again, so a high `--loss` with many `--tries` is slower still. Memory grows with the cube too if many colluders reveal their batches at the last moment: about 300 MB for 500 offices, and 2.4 GB for 1,000.
 
 ## What's proved
 **From the file to the output.** Whenever the command runs a scenario and exits with 0, it has printed a list for each honest office in the file that it read, and for no other. For any number of offices, any moves by the colluders, and any seed, loss and number of tries:
 - The lists are identical.
 - Every list has every honest office's batch under that office's name, with the file's comments in the file's order. So an honest office is never marked as having sent two.
-- A colluder is listed as faulty if the moves announce two of its batches in time, with its batch if they announce just one, and otherwise as silent. A move is in time if it goes to an honest office with at least as many distinct colluders' names as the round's number, starting with the sender, and no other name. The same comments in another order are another batch.
+- A colluder is listed as faulty if the moves announce two of its batches in time, with its batch if they announce just one, and otherwise as silent. A move is in time if it goes to an honest office with at least as many names as the round's number, starting with the sender, all of them colluders' and none repeated. The same comments in another order are another batch.
 - Each comment is printed in quotes on a line of its own, with no ASCII control character.
 
 **Reading a scenario.**
@@ -63,15 +63,16 @@ Every office relays every batch to every other, so the time grows with the cube 
 - An office accepts any such chain that's news to it, if the endorsements are genuine.
 - The simulated network delivers every packet within its round.
 
-**Where the proofs stop.** They're about runs that finish: they don't rule out a crash, or say how long a run takes. They're about this simulator, in which a registry stands in for signatures and the network never loses a packet's last try. They assume the claims of Stet's own library, such as its JSON reader's. No rule rests on a check at run time.
+**Where the proofs stop.** They're about runs that finish: they don't rule out a crash, or say how long a run takes. They're about this simulator, in which a registry stands in for signatures and the network never loses a packet's last try. They assume the claims of Stet's own library, such as its JSON reader's. No rule rests on a check at run time. Names are printed as they're written, so a colluder with a name that looks like an honest office's can make that office seem faulty.
 
 ## What's only tested
 - Which moves each tactic makes, and what the honest offices see of them, round by round. So the table of tactics above is tested, and not proved.
 - That the command opens the file that it's given, and exits with 0 if it's a good one. The same goes for its options and their defaults, its other exit codes and its messages.
 - Which names count as printable, and that unknown fields are refused.
 - The heading, the trace and the network's counts. With `--trace`, the proof only says that the lists and the counts come last.
-- That different comments print differently, and that unsafe characters beyond ASCII never reach the output.
+- That different comments print as different text, and that unsafe characters beyond ASCII never reach the output. Two comments can still look alike, since invisible characters such as a zero-width space aren't escaped.
 - That the network really loses, repeats and reorders packets, at the given rate and within the limit on tries.
+- That a long chain takes little more memory each time that it arrives.
 
 Generated files of up to nine offices also go through the whole command, and are compared with a model of the textbook protocol.
 

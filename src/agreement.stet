@@ -4,7 +4,7 @@ part of simulation
 
 // Whether this office needs no word of the announcement. A colluder never does.
 spec fn is_informed(seat: Office?, announcement: Announcement) -> Bool {
-  if seat is some(office) { office.is_informed(announcement) } else { true }
+  if seat is some(office) { office.ledger.is_informed(announcement) } else { true }
 }
 
 // The heart of Dolev-Strong, which holds between rounds: whatever an honest office has endorsed,
@@ -78,7 +78,7 @@ spec fn colluder_ids(roles: [Role]) -> [Int] {
 // in the last round, on a chain so long that some honest office in it had already relayed it.
 proof fn news_has_spread(city: City, holder: OfficeId, announcement: Announcement) {
   require city.is_settled(), city.round > colluder_count(city.roles), holder < city.offices.size
-  claim if city.offices[holder] is some(office) and office.holds(announcement) {
+  claim if city.offices[holder] is some(office) and office.ledger.holds(announcement) {
     every to in 0..city.offices.size { is_informed(city.offices[to], announcement) }
   }
 
@@ -95,7 +95,7 @@ proof fn all_agree(city: City) {
     every b in 0..city.offices.size {
       every sender in 0..city.offices.size {
         if city.offices[a] is some(one) and city.offices[b] is some(other) {
-          one.entry(sender) == other.entry(sender)
+          one.ledger.entry(sender) == other.ledger.entry(sender)
         }
       }
     }
@@ -103,7 +103,7 @@ proof fn all_agree(city: City) {
 
   prove every holder in 0..city.offices.size {
     every announcement: Announcement {
-      if city.offices[holder] is some(office) and office.holds(announcement) {
+      if city.offices[holder] is some(office) and office.ledger.holds(announcement) {
         every to in 0..city.offices.size { is_informed(city.offices[to], announcement) }
       }
     }
@@ -115,13 +115,13 @@ proof fn all_agree(city: City) {
     every b in 0..city.offices.size {
       every sender in 0..city.offices.size {
         if city.offices[a] is some(one) and city.offices[b] is some(other) {
-          one.entry(sender) == other.entry(sender)
+          one.ledger.entry(sender) == other.ledger.entry(sender)
         }
       }
     }
   } by {
     if city.offices[a] is some(one) and city.offices[b] is some(other) {
-      offices.entries_match(one, other, sender)
+      ledgers.entries_match(one.ledger, other.ledger, sender)
     }
   }
 }
@@ -130,7 +130,7 @@ spec fn City.lists_honest_batches(self) -> Bool {
   every id in 0..@roles.size {
     every sender in 0..@roles.size {
       if @offices[id] is some(office) and @roles[sender] is :honest(batch) {
-        office.entry(sender) == :batch(batch)
+        office.ledger.entry(sender) == :batch(batch)
       }
     }
   }
@@ -145,7 +145,7 @@ proof fn honest_batches_are_listed(city: City) {
   prove every id in 0..city.roles.size {
     every sender in 0..city.roles.size {
       if city.offices[id] is some(office) and city.roles[sender] is :honest(batch) {
-        office.entry(sender) == :batch(batch)
+        office.ledger.entry(sender) == :batch(batch)
       }
     }
   }
@@ -192,7 +192,7 @@ proof fn all_are_informed(city: City, from: OfficeId, announcement: Announcement
   // If it holds this one, that has spread. If it holds two others, everyone has marked the sender.
   news_has_spread(city, from, announcement)
   if city.offices[from] is some(office)
-      and office.heard.get(announcement.sender) is some(:two(first, second)) {
+      and office.ledger.heard.get(announcement.sender) is some(:two(first, second)) {
     news_has_spread(city, from, Announcement { ..announcement, batch: first })
     news_has_spread(city, from, Announcement { ..announcement, batch: second })
   }
@@ -206,7 +206,7 @@ proof fn colluder_gets_its_due(city: City, plan: Plan, id: OfficeId, sender: Off
     is_colluder(city.roles, sender)
   require city.roles == plan.roles, city.has_played(plan), id < city.offices.size
   claim if city.offices[id] is some(office) {
-    is_due(office.entry(sender), sender, said => is_announced(plan, said, city.round))
+    is_due(office.ledger.entry(sender), sender, said => is_announced(plan, said, city.round))
   }
 
   prove every move in plan.moves {

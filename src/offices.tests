@@ -21,8 +21,8 @@ test "an office announces its batch once, in the first round" {
   expect office.start_round(edit registry) == [chain(0, "own", [0])]
   expect registry.has(0, announcement(0, "own"))
   expect office.start_round(edit registry).is_empty()
-  expect office.entry(0) == :batch(batch("own"))
-  expect office.entry(1) == :silent
+  expect office.ledger.entry(0) == :batch(batch("own"))
+  expect office.ledger.entry(1) == :silent
 }
 
 test "a new batch is endorsed and relayed once, however often it arrives" {
@@ -34,13 +34,13 @@ test "a new batch is endorsed and relayed once, however often it arrives" {
 
   expect office.receive(chain(1, "a", [1, 2]), registry) == :ignored
   expect office.start_round(edit registry).is_empty()
-  expect office.entry(1) == :batch(batch("a"))
+  expect office.ledger.entry(1) == :batch(batch("a"))
 }
 
 test "a batch that comes too late is refused, until it has enough endorsers" {
   var registry = new_registry(), office = office_in_round(3, edit registry)
   expect office.receive(chain(1, "a", [1, 2]), registry) == :refused(:too_short)
-  expect office.entry(1) == :silent
+  expect office.ledger.entry(1) == :silent
   expect office.receive(chain(1, "a", [1, 2, 3]), registry) == :accepted
 }
 
@@ -49,7 +49,7 @@ test "a second batch marks its sender as faulty and is relayed, and a third isn'
   expect office.receive(chain(1, "a", [1]), registry) == :accepted
   expect office.receive(chain(1, "b", [1]), registry) == :accepted
   expect office.receive(chain(1, "c", [1]), registry) == :ignored
-  expect office.entry(1) == :faulty
+  expect office.ledger.entry(1) == :faulty
   expect office.start_round(edit registry) == [chain(1, "a", [1, 0]), chain(1, "b", [1, 0])]
 }
 
@@ -57,5 +57,5 @@ test "a forged second batch doesn't mark its sender" {
   var registry = new_registry(), office = office_in_round(1, edit registry)
   expect office.receive(chain(1, "a", [1]), registry) == :accepted
   expect office.receive(chain(1, "d", [1]), registry) == :refused(:forged)
-  expect office.entry(1) == :batch(batch("a"))
+  expect office.ledger.entry(1) == :batch(batch("a"))
 }

@@ -1,8 +1,8 @@
 // Words the result of a simulation for a person to read.
 part wording
 
+import ./ledgers { Entry }
 import ./network { Traffic }
-import ./offices { Entry }
 import ./scenario { Scenario }
 import ./simulation { ClosingList, Event }
 

@@ -2,8 +2,9 @@
 part agreement, evidence
 
 import ./chains { Announcement, Batch, Chain, Flaw, OfficeId, Registry }
+import ./ledgers { Entry }
 import ./network { Network }
-import ./offices { Entry, Office }
+import ./offices { Office }
 
 pub type Role = honest(Batch) | colluder
 
@@ -63,7 +64,7 @@ type City {
   claim every id in 0..@offices.size {
     every announcement: Announcement {
       if @offices[id] is some(office) {
-        office.holds(announcement) == knew(@roles, @events, id, announcement, @round)
+        office.ledger.holds(announcement) == knew(@roles, @events, id, announcement, @round)
       }
     }
   }
@@ -84,7 +85,7 @@ spec fn are_seated(seats: [Office?], roles: [Role]) -> Bool {
     match roles[id] {
       :honest(batch) => seats[id] is some(office)
         and office.id == id
-        and office.holds(Announcement { sender: id, batch })
+        and office.ledger.holds(Announcement { sender: id, batch })
       :colluder => seats[id] is none
     }
   }
@@ -397,13 +398,13 @@ fn City.closing_lists(self) -> List<ClosingList?> {
     if @offices[id] is some(office) {
       result[id] is some(list)
         and list.size == @offices.size
-        and every sender in 0..list.size { list[sender] == office.entry(sender) }
+        and every sender in 0..list.size { list[sender] == office.ledger.entry(sender) }
     } else {
       result[id] is none
     }
   }
 
   @offices.map(
-    seat => seat.map(office => List.filled_by(@offices.size, sender => office.entry(sender)))
+    seat => seat.map(office => List.filled_by(@offices.size, sender => office.ledger.entry(sender)))
   )
 }

@@ -1,7 +1,7 @@
 import ./chains { Flaw }
 import ./fixtures { batch, batch_of, chain }
+import ./ledgers { Entry }
 import ./network { Network }
-import ./offices { Entry }
 import ./simulation { Outcome, Plan }
 
 // Offices 1 and 3 are honest, and the three others collude.

@@ -1,6 +1,6 @@
 // A slow, plain model for tests to compare with. It shares no code with the simulation.
 import ./chains { Batch }
-import ./offices { Entry }
+import ./ledgers { Entry }
 import ./simulation { ClosingList, Plan }
 
 // The textbook protocol, with no network, and no limit on the batches that an office relays.

@@ -1,0 +1,119 @@
+// What an honest party has accepted from each sender, and the rule by which it accepts more.
+import ./chains { Announcement, Batch, Chain, Flaw, OfficeId, Registry }
+
+// The batches that have been accepted from one sender. Two different ones settle that the sender
+// is faulty, so a third is never needed. That also bounds what a sender can make others relay.
+pub type Heard = one(Batch) | two(Batch, Batch)
+
+// What a closing list says about one sender.
+pub type Entry = batch(Batch) | silent | faulty
+
+pub type Response = accepted | ignored | refused(Flaw)
+
+pub type Ledger { pub readonly heard: Map<OfficeId, Heard> }
+  // A sender is only marked for two batches that differ.
+  claim every sender: OfficeId {
+    if @heard.get(sender) is some(:two(first, second)) { first != second }
+  }
+
+// Whether this announcement has been accepted.
+pub spec fn Ledger.holds(self, announcement: Announcement) -> Bool {
+  match @heard.get(announcement.sender) {
+    none => false
+    some(:one(batch)) => batch == announcement.batch
+    some(:two(first, second)) => first == announcement.batch or second == announcement.batch
+  }
+}
+
+// Whether this announcement has been accepted, or has no need to be.
+pub spec fn Ledger.is_informed(self, announcement: Announcement) -> Bool {
+  @holds(announcement) or @heard.get(announcement.sender) is some(:two(_, _))
+}
+
+// Whether this is `earlier` after it has judged the chain. A batch that's first heard is accepted
+// exactly when its chain is valid, and nothing else changes what's held.
+pub spec fn Ledger.has_judged(
+  self,
+  earlier: Ledger,
+  chain: Chain,
+  is_valid: Bool,
+  response: Response,
+) -> Bool {
+  (response is :accepted) == (not earlier.is_informed(chain.announcement) and is_valid)
+    and every announcement: Announcement {
+      @holds(announcement)
+        == (earlier.holds(announcement)
+          or (response is :accepted and announcement == chain.announcement))
+    }
+    and every announcement: Announcement {
+      if earlier.is_informed(announcement) { @is_informed(announcement) }
+    }
+}
+
+// An office starts out holding its own announcement.
+pub fn Ledger.holding(own: Announcement) -> Ledger {
+  claim result.heard.get(own.sender) is some(:one(_))
+  claim every announcement: Announcement { result.holds(announcement) == (announcement == own) }
+
+  Ledger { heard: Map.of_pairs([(own.sender, Heard.one(own.batch))]) }
+}
+
+// Whether accepting this announcement would change what's known of its sender.
+fn Ledger.is_news(self, announcement: Announcement) -> Bool {
+  claim result == not @is_informed(announcement)
+
+  match @heard.get(announcement.sender) {
+    none => true
+    some(:one(batch)) => batch != announcement.batch
+    some(:two(_, _)) => false
+  }
+}
+
+// Judges a chain as one of this round, and records its batch if it's accepted.
+pub fn Ledger.judge(edit self, chain: Chain, round: Int, registry: Registry) -> Response {
+  claim @has_judged(old self, chain, chain.is_valid(round, registry), result)
+
+  // Most chains are old news, and those aren't worth checking.
+  if not @is_news(chain.announcement) { return :ignored }
+  if chain.flaw(round, registry) is some(flaw) { return :refused(flaw) }
+
+  Announcement { sender, batch } = chain.announcement
+  @heard[sender] = if @heard.get(sender) is some(:one(first)) {
+    :two(first, batch)
+  } else {
+    :one(batch)
+  }
+
+  :accepted
+}
+
+// A faulty sender's entry leaves out the two batches, because a sender who announced three can
+// leave different ledgers holding different pairs.
+pub fn Ledger.entry(self, sender: OfficeId) -> Entry {
+  // A sender is faulty exactly when two different batches of that sender's are held.
+  claim (result is :faulty) == any first: Batch, second: Batch {
+    first != second
+      and @holds(Announcement { sender, batch: first })
+      and @holds(Announcement { sender, batch: second })
+  }
+
+  match @heard.get(sender) {
+    none => :silent
+    some(:one(batch)) => :batch(batch)
+    some(:two(_, _)) => :faulty
+  }
+}
+
+// Two ledgers that have each heard all that the other holds list a sender in the same way.
+pub proof fn entries_match(one: Ledger, other: Ledger, sender: OfficeId) {
+  require every announcement: Announcement {
+    (not one.holds(announcement) or other.is_informed(announcement))
+      and (not other.holds(announcement) or one.is_informed(announcement))
+  }
+
+  claim one.entry(sender) == other.entry(sender)
+
+  prove if one.heard.get(sender) is some(:one(batch) | :two(batch, _)) {
+    one.holds(Announcement { sender, batch })
+  }
+}

@@ -162,8 +162,8 @@ spec fn sends(moves: [Move], chain: Chain, to: OfficeId) -> Bool {
 }
 
 // Whether every office that's sent a move has heard it, if it's in time.
-spec fn City.has_heard(self, move: Move) -> Bool {
-  if is_in_time(move, @roles) {
+spec fn City.has_heard(self, move: Move, plan: Plan) -> Bool {
+  if is_in_time(move, plan) {
     every to in move.to {
       to < @offices.size and is_informed(@offices[to], move.chain.announcement)
     }
@@ -174,7 +174,7 @@ spec fn City.has_heard(self, move: Move) -> Bool {
 // accepted a colluder's batch unless a move announced it in time.
 spec fn City.has_played(self, plan: Plan) -> Bool {
   every move in plan.moves {
-    if move.round <= @round { @has_heard(move) }
+    if move.round <= @round { @has_heard(move, plan) }
   }
     and every event in @events {
       if event.flaw is none and is_colluder(@roles, event.chain.announcement.sender) {
@@ -210,7 +210,7 @@ proof fn colluder_gets_its_due(city: City, plan: Plan, id: OfficeId, sender: Off
   }
 
   prove every move in plan.moves {
-    if move.round <= city.round and is_in_time(move, plan.roles) {
+    if move.round <= city.round and is_in_time(move, plan) {
       is_informed(city.offices[id], move.chain.announcement)
     }
   } by {

@@ -10,24 +10,36 @@ spec fn is_colluder(roles: [Role], id: Int) -> Bool {
   0 <= id < roles.size and roles[id] is :colluder
 }
 
+spec fn Plan.party_count(self) -> Int { @roles.size + @observer_count }
+
+spec fn Plan.is_observer(self, id: Int) -> Bool { @roles.size <= id < @party_count() }
+
+spec fn Plan.keeps_list(self, id: Int) -> Bool { is_honest(@roles, id) or @is_observer(id) }
+
+// What agreement needs: more rounds than colluders, and an honest office, since observers only hear
+// from each other through one.
+pub spec fn Plan.can_agree(self) -> Bool {
+  @rounds > @roles.count(role => role is :colluder) and any role in @roles { role is :honest(_) }
+}
+
 // Whether this is the announcement that the honest office `id` makes of its own batch.
-spec fn is_own(roles: [Role], id: OfficeId, announcement: Announcement) -> Bool {
+spec fn is_own(roles: [Role], id: Int, announcement: Announcement) -> Bool {
   announcement.sender == id
     and roles.get(id) is some(:honest(batch))
     and batch == announcement.batch
 }
 
-// Whether the office announced this itself, or accepted it in one of the first `rounds` rounds.
+// Whether the party announced this itself, or accepted it in one of the first `rounds` rounds.
 spec fn knew(
   roles: [Role],
   events: [Event],
-  id: OfficeId,
+  id: Int,
   announcement: Announcement,
   rounds: Int,
 ) -> Bool {
   is_own(roles, id, announcement) or any event in events {
     event.flaw is none
-      and event.office == id
+      and event.party == id
       and event.chain.announcement == announcement
       and event.round <= rounds
   }
@@ -41,29 +53,28 @@ spec fn has_enough_endorsers(chain: Chain, round: Int) -> Bool {
     and chain.endorsers.all_distinct(office => office)
 }
 
-// Whether the event's chain had enough endorsers for its round, and each honest one among them
-// knew of that very batch, from that very sender, before the round began.
+// Whether the event's chain had enough endorsers for its round, all of them offices, and each
+// honest one knew of that very batch, from that very sender, before the round began.
 spec fn is_justified(event: Event, roles: [Role], events: [Event]) -> Bool {
   has_enough_endorsers(event.chain, event.round) and every endorser in event.chain.endorsers {
     is_colluder(roles, endorser)
-      or knew(roles, events, endorser, event.chain.announcement, event.round - 1)
+      or (is_honest(roles, endorser)
+        and knew(roles, events, endorser, event.chain.announcement, event.round - 1))
   }
 }
 
-// Whether the colluders can make this move count by themselves: an honest office gets it, with
-// enough of their own names for its round.
-spec fn is_in_time(move: Move, roles: [Role]) -> Bool {
+// Whether the colluders can make this move count by themselves: an honest office or an observer
+// gets it, with enough of their own names for its round.
+spec fn is_in_time(move: Move, plan: Plan) -> Bool {
   has_enough_endorsers(move.chain, move.round)
-    and every endorser in move.chain.endorsers { is_colluder(roles, endorser) }
-    and any to in move.to { is_honest(roles, to) }
+    and every endorser in move.chain.endorsers { is_colluder(plan.roles, endorser) }
+    and any to in move.to { plan.keeps_list(to) }
 }
 
 // Whether some move announces this in time, in one of the first `rounds` rounds.
 spec fn is_announced(plan: Plan, announcement: Announcement, rounds: Int) -> Bool {
   any move in plan.moves {
-    move.chain.announcement == announcement
-      and move.round <= rounds
-      and is_in_time(move, plan.roles)
+    move.chain.announcement == announcement and move.round <= rounds and is_in_time(move, plan)
   }
 }
 
@@ -83,14 +94,14 @@ spec fn is_due(entry: Entry, sender: OfficeId, counts: fn(Announcement) -> Bool)
   }
 }
 
-// Whether these are the lists that the spec calls for. Each honest office has the same one, with
-// every honest office's batch, and the entry that each colluder's moves earn.
+// Whether these are the lists that the spec calls for. Each honest office and observer has the
+// same one, with every honest office's batch, and the entry that each colluder's moves earn.
 pub spec fn Plan.calls_for(self, lists: [ClosingList?]) -> Bool {
-  lists.size == @roles.size
-    and every id in 0..@roles.size {
+  lists.size == @party_count()
+    and every id in 0..lists.size {
       match lists[id] {
-        none => @roles[id] is :colluder
-        some(list) => @roles[id] is :honest(_)
+        none => is_colluder(@roles, id)
+        some(list) => @keeps_list(id)
           and list.size == @roles.size
           and every sender in 0..@roles.size {
             match @roles[sender] {

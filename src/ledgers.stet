@@ -50,6 +50,12 @@ pub spec fn Ledger.has_judged(
     }
 }
 
+pub fn Ledger.new() -> Ledger {
+  claim every announcement: Announcement { not result.is_informed(announcement) }
+
+  Ledger { heard: Map() }
+}
+
 // An office starts out holding its own announcement.
 pub fn Ledger.holding(own: Announcement) -> Ledger {
   claim result.heard.get(own.sender) is some(:one(_))
@@ -102,6 +108,14 @@ pub fn Ledger.entry(self, sender: OfficeId) -> Entry {
     some(:one(batch)) => :batch(batch)
     some(:two(_, _)) => :faulty
   }
+}
+
+// Returns an entry for each sender, by its id.
+pub fn Ledger.entries(self, office_count: Size) -> List<Entry> {
+  claim result.size == office_count
+  claim every sender in 0..office_count { result[sender] == @entry(sender) }
+
+  List.filled_by(office_count, sender => @entry(sender))
 }
 
 // Two ledgers that have each heard all that the other holds list a sender in the same way.

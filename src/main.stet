@@ -41,7 +41,7 @@ spec fn has_printed_lists(scene: Scenario, is_traced: Bool) -> Bool {
 }
 
 fn simulate_and_print(scene: Scenario, options: Options) {
-  proved require scene.plan.rounds > simulation.colluder_count(scene.plan.roles)
+  proved require scene.plan.can_agree()
   claim if succeeds { has_printed_lists(scene, options.trace) }
 
   var links = Network.new(options.loss, options.tries, options.seed)

@@ -22,7 +22,7 @@ pub fn event_line(event: Event, names: [Text]) -> Text {
     some(flaw) => "refuses {subject}: {flaw.message}"
   }
 
-  "round {event.round}: {names[event.office]} {action}\n"
+  "round {event.round}: {names[event.party]} {action}\n"
 }
 
 pub fn closing_list(owner: Str, list: ClosingList, names: [Text]) -> Text {

@@ -95,10 +95,8 @@ pub fn parse(source: [u8]) -> Scenario {
     if holds_file(source, file) { succeeds == file.is_playable() }
   }
 
-  // This is what `simulation.run` needs for the honest offices to agree.
-  claim if succeeds {
-    result.plan.rounds > simulation.colluder_count(result.plan.roles)
-  }
+  // This is what `simulation.run` needs for the lists to agree.
+  claim if succeeds { result.plan.can_agree() }
 
   file = json.decode_strict<ScenarioFile>(source) catch e { fail Invalid { message: "{e}" } }
   resolve(file)
@@ -106,9 +104,7 @@ pub fn parse(source: [u8]) -> Scenario {
 
 fn resolve(file: ScenarioFile) -> Scenario {
   claim succeeds == file.is_playable()
-  claim if succeeds {
-    result.matches(file) and result.plan.rounds > simulation.colluder_count(result.plan.roles)
-  }
+  claim if succeeds { result.matches(file) and result.plan.can_agree() }
 
   ids = number_offices(file.offices)
   roles = file.offices.map(office => office.role())

@@ -1,10 +1,15 @@
-// Runs the honest offices against the colluders, round by round, over a simulated network.
+// Runs the honest offices and observers against the colluders, round by round, over a simulated
+// network.
 part agreement, evidence
 
 import ./chains { Announcement, Batch, Chain, Flaw, OfficeId, Registry }
-import ./ledgers { Entry }
+import ./ledgers { Entry, Response }
 import ./network { Network }
+import ./observers { Observer }
 import ./offices { Office }
+
+// An office's id, or an observer's. The observers' ids follow the offices'.
+pub type PartyId = Size
 
 pub type Role = honest(Batch) | colluder
 
@@ -14,30 +19,32 @@ pub fn colluder_count(roles: [Role]) -> Size {
   roles.count(role => role is :colluder)
 }
 
-// The colluders send this chain to these offices in this round. They can write anything in it.
+// The colluders send this chain to these parties in this round. They can write anything in it.
 // Their own names in it are genuine, since they share their keys. An honest office's name is
 // genuine only if that office has endorsed the announcement by then.
-pub data Move { round: Int, to: List<OfficeId>, chain: Chain }
+pub data Move { round: Int, to: List<PartyId>, chain: Chain }
 
 // An office's id is its position in `roles`.
-pub data Plan { roles: List<Role>, rounds: Size, moves: List<Move> }
+pub data Plan { roles: List<Role>, observer_count: Size = 0, rounds: Size, moves: List<Move> }
 
 // An entry for each sender, by its id.
 pub type ClosingList = List<Entry>
 
-// An honest office accepted a chain, or refused it for a flaw. Old news isn't recorded.
-pub data Event { round: Size, office: OfficeId, chain: Chain, flaw: Flaw? }
+// An honest office or an observer accepted a chain, or refused it for a flaw. Old news isn't
+// recorded.
+pub data Event { round: Size, party: PartyId, chain: Chain, flaw: Flaw? }
 
-// `lists` has each office's closing list, or none for a colluder.
+// `lists` has each party's closing list, or none for a colluder.
 pub data Outcome { lists: List<ClosingList?>, events: List<Event> }
 
-// All that one office sends to another in one round.
-data Packet { to: OfficeId, chains: Frozen<List<Chain>> }
+// All that one party sends to another in one round.
+data Packet { to: PartyId, chains: Frozen<List<Chain>> }
 
 // A colluder follows no rules and keeps no state, so it has none in `offices`.
 type City {
   roles: List<Role>,
   offices: List<Office?>,
+  observers: List<Observer>,
   registry: Registry,
   round: Size,
   events: List<Event> = [],
@@ -59,7 +66,7 @@ type City {
 
   // The events are a true and whole record of what each office has accepted, and when.
   claim every event in @events {
-    1 <= event.round <= @round and is_honest(@roles, event.office)
+    1 <= event.round <= @round and is_honest(@roles, event.party)
   }
   claim every id in 0..@offices.size {
     every announcement: Announcement {
@@ -92,9 +99,9 @@ spec fn are_seated(seats: [Office?], roles: [Role]) -> Bool {
 }
 
 pub fn run(plan: Plan, edit network: Network) -> Outcome {
-  // Every honest office finishes with a list, which has an entry for every office.
-  claim result.lists.size == plan.roles.size and every id in 0..plan.roles.size {
-    if plan.roles[id] is :honest(_) {
+  // Every honest office and observer finishes with a list, which has an entry for every office.
+  claim result.lists.size == plan.party_count() and every id in 0..plan.party_count() {
+    if plan.keeps_list(id) {
       result.lists[id] is some(list) and list.size == plan.roles.size
     } else {
       result.lists[id] is none
@@ -102,7 +109,7 @@ pub fn run(plan: Plan, edit network: Network) -> Outcome {
   }
 
   // The lists are identical, whatever the moves are and whatever the network does.
-  claim if plan.rounds > colluder_count(plan.roles) {
+  claim if plan.can_agree() {
     every one in result.lists {
       every other in result.lists { one is none or other is none or one == other }
     }
@@ -119,17 +126,17 @@ pub fn run(plan: Plan, edit network: Network) -> Outcome {
     }
   }
 
-  // Only a chain with enough endorsers for its round is accepted, and no honest name in it is
-  // forged.
+  // Only a chain with enough offices' endorsements for its round is accepted, and no honest name in
+  // it is forged.
   claim every event in result.events {
     1 <= event.round <= plan.rounds
-      and is_honest(plan.roles, event.office)
+      and plan.keeps_list(event.party)
       and if event.flaw is none { is_justified(event, plan.roles, result.events) }
   }
 
-  // An office lists a batch if it accepted that one alone from the sender, marks a sender as faulty
+  // A party lists a batch if it accepted that one alone from the sender, marks a sender as faulty
   // if it accepted two, and as silent if it accepted none.
-  claim every id in 0..plan.roles.size {
+  claim every id in 0..plan.party_count() {
     every sender in 0..plan.roles.size {
       if result.lists[id] is some(list) {
         is_due(list[sender], sender, said => knew(plan.roles, result.events, id, said, plan.rounds))
@@ -138,9 +145,9 @@ pub fn run(plan: Plan, edit network: Network) -> Outcome {
   }
 
   // A colluder's entry depends on the plan alone. It's faulty in every list exactly when the moves
-  // announce two of its batches in time, even to different offices.
-  claim if plan.rounds > colluder_count(plan.roles) {
-    every id in 0..plan.roles.size {
+  // announce two of its batches in time, even to different parties.
+  claim if plan.can_agree() {
+    every id in 0..plan.party_count() {
       every sender in 0..plan.roles.size {
         if result.lists[id] is some(list) and plan.roles[sender] is :colluder {
           is_due(list[sender], sender, said => is_announced(plan, said, plan.rounds))
@@ -149,13 +156,12 @@ pub fn run(plan: Plan, edit network: Network) -> Outcome {
     }
   }
 
-  var city = City.new(plan.roles)
+  var city = City.new(plan.roles, plan.observer_count)
   while city.round < plan.rounds {
     invariant city.roles == plan.roles and city.is_settled() and city.round <= plan.rounds
     invariant city.has_played(plan)
 
-    round = city.round + 1
-    city.play_round(plan.moves.filter(move => move.round == round), edit network)
+    city.play_round(plan, edit network)
   }
 
   lists = city.closing_lists()
@@ -186,7 +192,7 @@ pub fn run(plan: Plan, edit network: Network) -> Outcome {
   Outcome { lists, events: city.events }
 }
 
-fn City.new(roles: [Role]) -> City {
+fn City.new(roles: [Role], observer_count: Size) -> City {
   claim result.roles == roles and result.round == 0 and result.is_settled()
   claim result.events.is_empty()
 
@@ -196,27 +202,21 @@ fn City.new(roles: [Role]) -> City {
     seats.push(if role is :honest(batch) { Office.new(id, batch) } else { none })
   }
 
-  City { roles, offices: seats, registry, round: 0 }
+  observers = List.filled(observer_count, Observer.new())
+  City { roles, offices: seats, observers, registry, round: 0 }
 }
 
-fn City.play_round(edit self, moves: [Move], edit network: Network) {
+fn City.play_round(edit self, plan: Plan, edit network: Network) {
   proved require @is_settled()
   claim @is_settled() and @follows(old self) and @round == old @round + 1
-  claim every move in moves {
-    if move.round == @round { @has_heard(move) }
-  }
+  claim if (old self).has_played(plan) { @has_played(plan) }
 
-  // Each new event is of this round, and is about a move or an honest office's relay.
-  claim every event in @events {
-    (old @events).has(event)
-      or (event.round == @round
-        and (names_honest_office(event.chain, @roles) or sends(moves, event.chain, event.office)))
-  }
-
-  from_colluders = @collude(moves)
+  round = @round + 1
+  from_colluders = @collude(plan.moves.filter(move => move.round == round))
   relays = @start_round()
-  packets = address(relays) + from_colluders
+  packets = address(relays, 0, @offices.size + @observers.size) + from_colluders
   @exchange(packets, edit network)
+  @pass_on(edit network)
 
   prove every from in 0..@roles.size {
     every to in 0..@roles.size {
@@ -225,13 +225,20 @@ fn City.play_round(edit self, moves: [Move], edit network: Network) {
   }
 }
 
+// Each observer sends every office what it has accepted.
+fn City.pass_on(edit self, edit network: Network) {
+  var passed = List<Frozen<List<Chain>>>()
+  for edit observer in @observers { passed.push(Frozen.of(observer.pass_on())) }
+  @exchange(address(passed, @offices.size, @offices.size), edit network)
+}
+
 fn City.exchange(edit self, packets: [Packet], edit network: Network) {
   proved require @round >= 1
   claim every packet in packets { @has_taken_in(packet) }
   claim every event in @events {
     (old @events).has(event)
       or (event.round == @round and any packet in packets {
-        packet.to == event.office and packet.chains.value.has(event.chain)
+        packet.to == event.party and packet.chains.value.has(event.chain)
       })
   }
 
@@ -347,21 +354,24 @@ fn City.start_round(edit self) -> List<Frozen<List<Chain>>> {
   relays
 }
 
-// Makes a packet for every other office, from each one that has something to relay.
-fn address(relays: [Frozen<List<Chain>>]) -> List<Packet> {
-  claim every from in 0..relays.size {
-    every to in 0..relays.size {
-      if to != from and relays[from].size > 0 { result.has(Packet { to, chains: relays[from] }) }
+// Makes a packet for each of the first `audience` parties, from every other party that has
+// something to send. `outgoing` has each sender's chains, starting with those of `first`.
+fn address(outgoing: [Frozen<List<Chain>>], first: PartyId, audience: Size) -> List<Packet> {
+  claim every at in 0..outgoing.size {
+    every to in 0..audience {
+      if to != first + at and outgoing[at].size > 0 {
+        result.has(Packet { to, chains: outgoing[at] })
+      }
     }
   }
 
-  claim every packet in result { relays.has(packet.chains) }
+  claim every packet in result { outgoing.has(packet.chains) and packet.to < audience }
 
   var packets = List<Packet>()
-  for from, chains in relays {
+  for at, chains in outgoing {
     if chains.is_empty() { continue }
-    for to in 0..relays.size {
-      if to != from { packets.push(Packet { to, chains }) }
+    for to in 0..audience {
+      if to != first + at { packets.push(Packet { to, chains }) }
     }
   }
 
@@ -374,22 +384,29 @@ fn City.deliver(edit self, packet: Packet) {
   claim every event in @events {
     (old @events).has(event)
       or (event.round == @round
-        and packet.to == event.office
+        and packet.to == event.party
         and packet.chains.value.has(event.chain))
   }
 
   claim @follows(old self) and @round == old @round and identical(@registry, old @registry)
 
-  if edit @offices[packet.to] is some(office) {
+  if packet.to >= @offices.size {
+    edit observer = @observers[packet.to - @offices.size]
     for chain in packet.chains.value {
-      flaw: Flaw? = match office.receive(chain, @registry) {
-        :ignored => continue
-        :accepted => none
-        :refused(reason) => reason
-      }
-
-      @events.push(Event { round: @round, office: packet.to, chain, flaw })
+      record(edit @events, @round, packet.to, chain, observer.receive(chain, @round, @registry))
     }
+  } else if edit @offices[packet.to] is some(office) {
+    for chain in packet.chains.value {
+      record(edit @events, @round, packet.to, chain, office.receive(chain, @registry))
+    }
+  }
+}
+
+fn record(edit events: List<Event>, round: Size, party: PartyId, chain: Chain, response: Response) {
+  match response {
+    :ignored => {}
+    :accepted => events.push(Event { round, party, chain, flaw: none })
+    :refused(flaw) => events.push(Event { round, party, chain, flaw })
   }
 }
 
@@ -404,7 +421,6 @@ fn City.closing_lists(self) -> List<ClosingList?> {
     }
   }
 
-  @offices.map(
-    seat => seat.map(office => List.filled_by(@offices.size, sender => office.ledger.entry(sender)))
-  )
+  @offices.map(seat => seat.map(office => office.ledger.entries(@offices.size)))
+    + @observers.map(observer => some(observer.ledger.entries(@offices.size)))
 }

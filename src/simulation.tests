@@ -72,8 +72,47 @@ test "an honest office can't be framed, even with a batch that it endorsed for a
   expect outnumbered([move]) == both_with(:silent)
 }
 
+// The same city as `outnumbered`, with the observers 5 and 6. Returns the four honest lists.
+fn observed(moves: [Move]) -> List<ClosingList> {
+  var network = Network.new(30, 4, seed: each(0..3))
+  roles: List<Role> = [honest("a"), honest("b"), :colluder, :colluder, :colluder]
+  plan = Plan { roles, observer_count: 2, rounds: 4, moves }
+  run(plan, edit network).lists.filter_map(list => list)
+}
+
+fn all_with(entry: Entry) -> List<ClosingList> { List.filled(4, list_with(entry)) }
+
+test "a batch that reaches only an observer counts for everyone, if it's in time" {
+  whispered = chain(2, "x", [2, 3, 4])
+  expect observed([Move { round: each(1..=3), to: [5], chain: whispered }]) == all_with(listed("x"))
+  expect observed([Move { round: 4, to: [5], chain: whispered }]) == all_with(:silent)
+}
+
+test "a second batch that reaches only an observer makes its sender faulty in every list" {
+  expect observed([
+    Move { round: 1, to: [each(0, 5, 6)], chain: chain(2, "x", [2]) },
+    Move { round: 3, to: [6], chain: chain(2, "y", [2, 3, 4]) },
+  ]) == all_with(:faulty)
+}
+
+test "an observer's name is no endorsement" {
+  expect observed([Move { round: 4, to: [0, 6], chain: chain(2, "x", [2, 3, 4, 5]) }])
+    == all_with(:silent)
+}
+
+test "an observer sends every office one packet in a round, and other observers none" {
+  var lossy = Network.new(100, 3, seed: 1)
+  roles: List<Role> = [honest("a"), honest("b"), :colluder]
+  _ = run(Plan { roles, observer_count: 2, rounds: 3, moves: [] }, edit lossy)
+
+  // Two offices send to four others in two rounds, and two observers to three offices in one.
+  expect lossy.traffic == network.Traffic { packets: 22, retries: 44 }
+}
+
 // With five offices and three batches, generated moves often build on each other.
 type Id = Int where 0 <= it < 5
+type Party = Int where 0 <= it < 7
+type ObserverCount = Int where 0 <= it <= 2
 type Rounds = Int where 1 <= it <= 5
 type Word = parks | roads | trams
 
@@ -81,7 +120,7 @@ type Word = parks | roads | trams
 // the first of them, unless `sender` is given, and `padding` adds any names at all.
 data Sketch {
   round: Rounds,
-  to: List<Id>,
+  to: List<Party>,
   word: Word,
   first: Id,
   length: Rounds,
@@ -89,25 +128,27 @@ data Sketch {
   padding: Id?,
 }
 
-fn Sketch.move(self) -> Move {
+fn Sketch.move(self, party_count: Size) -> Move {
   var names = List<Size>.filled_by(@length, step => (@first + step) % 5)
   if @padding is some(name) { names.push(name) }
   Move {
     round: @round,
-    to: @to.map(id => Size(id)),
+    to: @to.map(id => Size(id % party_count)),
     chain: chain(@sender else @first, @word.name, names),
   }
 }
 
 test "the lists match the textbook protocol's, and agree if there are enough rounds" (
   words: [Word?; 5],
+  observer_count: ObserverCount,
   rounds: Rounds,
   sketches: List<Sketch>,
   loss: network.Percent,
   seed: Int,
 ) {
   roles = words.map(word => if word is some(own) { honest(own.name) } else { Role.colluder })
-  plan = Plan { roles, rounds, moves: sketches.map(sketch => sketch.move()) }
+  moves = sketches.map(sketch => sketch.move(5 + observer_count))
+  plan = Plan { roles, observer_count, rounds, moves }
   var lossy = Network.new(loss, 3, seed)
   Outcome { lists, events } = run(plan, edit lossy)
   expect lists == model(plan)

@@ -7,6 +7,7 @@ import ./simulation { ClosingList, Plan }
 pub fn model(plan: Plan) -> List<ClosingList?> {
   ids = List<Size>.filled_by(plan.roles.size, id => id)
   honest_ids = ids.filter(id => plan.roles[id] is :honest(_))
+  observer_ids = List<Size>.filled_by(plan.observer_count, at => ids.size + at)
   var known = List<(Size, Size, Batch)>()
   var endorsed = List<(Size, Size, Batch)>()
   var fresh = List<(Size, Batch, List<Size>)>()
@@ -21,7 +22,7 @@ pub fn model(plan: Plan) -> List<ClosingList?> {
     var sent = List<(List<Size>, Size, Batch, List<Size>)>()
     for (sender, content, names) in replace(edit fresh, []) {
       endorsed.push((names[names.size - 1], sender, content))
-      sent.push((honest_ids, sender, content, names))
+      sent.push((honest_ids + observer_ids, sender, content, names))
     }
 
     for move in plan.moves.filter(move => move.round == round) {
@@ -29,7 +30,9 @@ pub fn model(plan: Plan) -> List<ClosingList?> {
       sent.push((move.to, said.sender, said.batch, move.chain.endorsers.value))
     }
 
-    for (recipients, sender, content, names) in sent {
+    // What an observer passes on joins the end of the queue.
+    while not sent.is_empty() {
+      (recipients, sender, content, names) = sent.remove(0)
       is_genuine = names.all(id => not honest_ids.has(id) or endorsed.has((id, sender, content)))
       is_distinct = Set.of(names).size == names.size
       if not (names.size >= round and names[0] == sender and is_distinct and is_genuine) {
@@ -37,15 +40,19 @@ pub fn model(plan: Plan) -> List<ClosingList?> {
       }
 
       for to in recipients {
-        if honest_ids.has(to) and not known.has((to, sender, content)) {
+        if known.has((to, sender, content)) { continue }
+        if honest_ids.has(to) {
           known.push((to, sender, content))
           fresh.push((sender, content, names + [to]))
+        } else if observer_ids.has(to) {
+          known.push((to, sender, content))
+          sent.push((honest_ids, sender, content, names))
         }
       }
     }
   }
 
-  ids.map(id => if honest_ids.has(id) {
+  (ids + observer_ids).map(id => if honest_ids.has(id) or observer_ids.has(id) {
     ids.map(sender => match known.filter(fact => fact.0 == id and fact.1 == sender)[..] {
       [] => Entry.silent
       [only] => Entry.batch(only.2)

@@ -1,0 +1,36 @@
+import ./fixtures { announcement, batch, chain }
+
+// Offices 1, 2 and 3 have endorsed each of three batches as office 1's.
+fn registry() -> Registry {
+  var result = Registry.new()
+  for comment in ["a", "b", "c"] {
+    for office in 1..=3 { result.endorse(office, announcement(1, comment)) }
+  }
+
+  result
+}
+
+test "a new batch is passed on once and unchanged, however often it arrives" {
+  var observer = Observer.new()
+  expect observer.pass_on().is_empty()
+  expect observer.receive(chain(1, "a", [1]), 1, registry()) == :accepted
+  expect observer.receive(chain(1, "a", [1, 2]), 1, registry()) == :ignored
+  expect observer.pass_on() == [chain(1, "a", [1])]
+  expect observer.pass_on().is_empty()
+  expect observer.ledger.entry(1) == :batch(batch("a"))
+}
+
+test "a refused chain is neither listed nor passed on" {
+  var observer = Observer.new()
+  expect observer.receive(chain(1, "a", [1]), 2, registry()) == :refused(:too_short)
+  expect observer.receive(chain(1, "d", [1, 2]), 2, registry()) == :refused(:forged)
+  expect observer.pass_on().is_empty()
+  expect observer.ledger.entry(1) == :silent
+}
+
+test "a second batch marks its sender as faulty and is passed on, and a third isn't" {
+  var observer = Observer.new()
+  for comment in ["a", "b", "c"] { _ = observer.receive(chain(1, comment, [1]), 1, registry()) }
+  expect observer.pass_on() == [chain(1, "a", [1]), chain(1, "b", [1])]
+  expect observer.ledger.entry(1) == :faulty
+}

@@ -7,13 +7,13 @@ import ./report
 import ./scenario { Scenario }
 import ./simulation { ClosingList, Event }
 
-// Simulates the offices in a scenario, and prints each honest office's closing list.
+// Simulates the offices in a scenario, and prints each honest office's and observer's closing list.
 data Options {
   file: cli.FileOrDash,        // the scenario, as JSON, or - for standard input
   seed: Int = 1,               // chooses the network's losses and the order of arrival
   loss: network.Percent = 20,  // the percent of packets and acknowledgments that are lost
   tries: network.Tries = 4,    // how many times a packet can be sent in a round
-  trace: Bool,                 // also print each chain that an honest office accepts or refuses
+  trace: Bool,                 // also print each chain that one of them accepts or refuses
 }
 
 Options is cli.Cli { file as "FILE", loss as "--loss PERCENT" }
@@ -68,7 +68,7 @@ fn print_lists(lists: [ClosingList?], names: [Text]) {
   for id, list in lists {
     invariant io.printed() == report.shown_lists(lists[..id], names)
 
-    if list is some(entries) { print(report.closing_list(names[id], entries, names)) }
+    if list is some(entries) { print(report.closing_list(id, entries, names)) }
   }
 }
 

@@ -62,7 +62,8 @@ fn textbook_lists(draft: Draft) -> Text {
   var text = ""
   for owner, closing in textbook.model(draft.plan()) {
     entries = closing else continue
-    text.add("\nClosing list of {names[owner]}\n")
+    label = if owner >= names.size - draft.observers { " (observer)" } else { "" }
+    text.add("\nClosing list of {names[owner]}{label}\n")
     for sender, entry in entries {
       text.add("  {names[sender]}: ")
       match entry {
@@ -176,5 +177,67 @@ test "a bad file or option prints no list, and exits with 2" with scenarios {
       result = run_command(arguments)
       expect result.exit_code == 2 and result.stdout == ""
     }
+  })
+}
+
+test "an observer's list follows the offices', and its packets are counted" with scenarios {
+  source = """
+    \{
+      "offices": [\{"name": "north", "comments": ["Later buses"]}, \{"name": "south", "comments": []}],
+      "observers": ["clerk"]
+    }
+    """
+  expected = """
+    2 offices, 0 colluders, 2 rounds, 1 observer
+
+    Closing list of north
+      north: 1 comment
+        "Later buses"
+      south: 0 comments
+
+    Closing list of south
+      north: 1 comment
+        "Later buses"
+      south: 0 comments
+
+    Closing list of clerk (observer)
+      north: 1 comment
+        "Later buses"
+      south: 0 comments
+
+    Network: 10 packets, 0 retries, 0 duplicates
+
+    """
+  with_tool(() => {
+    expect run_command("- --loss 0", input: source) == CommandResult { stdout: expected }
+  })
+}
+
+fn city_with_observers(names: Str) -> Text {
+  city.replace(`"moves"`, "\"observers\": [{names}], \"moves\"")
+}
+
+test "the heading counts the observers, if there are any" with scenarios {
+  with_tool(() => {
+    expect run_command("-", input: city_with_observers(`"press", "clerk"`)).stdout.cut('\n').0
+      == "4 offices, 2 colluders, 4 rounds, 2 observers"
+    expect run_command("- --trace", input: city_with_observers(""))
+      == run_command("city.json --trace")
+  })
+}
+
+test "a scenario in which an observer endorses is refused, by that name" with scenarios {
+  source = """
+    \{
+      "offices": [\{"name": "north", "comments": []}, \{"name": "east", "comments": [], "tactic": "silent"}],
+      "observers": ["clerk"],
+      "moves": [
+        \{"round": 2, "to": ["north"], "sender": "east", "comments": ["yes"], "endorsers": ["east", "clerk"]}
+      ]
+    }
+    """
+  stderr = "endorse: a move names clerk as its sender or an endorser, but it's an observer\n"
+  with_tool(() => {
+    expect run_command("-", input: source) == CommandResult { exit_code: 2, stderr }
   })
 }

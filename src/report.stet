@@ -4,12 +4,18 @@ part wording
 import ./ledgers { Entry }
 import ./network { Traffic }
 import ./scenario { Scenario }
-import ./simulation { ClosingList, Event }
+import ./simulation { ClosingList, Event, PartyId }
 
 pub fn heading(scenario: Scenario) -> Text {
-  Scenario { names, plan } = scenario
+  plan = scenario.plan
+  offices = plan.roles.size.with_noun("office", "offices")
   colluders = simulation.colluder_count(plan.roles).with_noun("colluder", "colluders")
-  "{names.size.with_noun("office", "offices")}, {colluders}, {plan.rounds.with_noun("round", "rounds")}\n"
+  var text = "{offices}, {colluders}, {plan.rounds.with_noun("round", "rounds")}"
+  if plan.observer_count > 0 {
+    text.add(", {plan.observer_count.with_noun("observer", "observers")}")
+  }
+
+  text + "\n"
 }
 
 pub fn event_line(event: Event, names: [Text]) -> Text {
@@ -25,10 +31,12 @@ pub fn event_line(event: Event, names: [Text]) -> Text {
   "round {event.round}: {names[event.party]} {action}\n"
 }
 
-pub fn closing_list(owner: Str, list: ClosingList, names: [Text]) -> Text {
-  claim list.size <= names.size and result == shown_list(owner, list, names)
+pub fn closing_list(owner: PartyId, list: ClosingList, names: [Text]) -> Text {
+  claim owner < names.size and list.size <= names.size and result == shown_list(owner, list, names)
 
-  var text = "\nClosing list of {owner}\n"
+  // Every office has an entry, and the observers' ids come after theirs.
+  label = if owner < list.size { "" } else { " (observer)" }
+  var text = "\nClosing list of {names[owner]}{label}\n"
   for sender, entry in list { text.add("  {names[sender]}: {describe(entry)}") }
   text
 }

@@ -40,7 +40,7 @@ test "a comment is safe to print, and reads back, so no two print alike" (before
 test "a comment can't pass for another line of the list" {
   comments: List<Text> = ["ok\"\n  b: FAULTY, announced two batches", ""]
   list: ClosingList = [:batch(Frozen.of(comments)), :silent]
-  expect closing_list("a", list, ["a", "b"]).lines() == [
+  expect closing_list(0, list, ["a", "b"]).lines() == [
     "",
     "Closing list of a",
     "  a: 2 comments",

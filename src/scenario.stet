@@ -1,10 +1,10 @@
 // Reads a scenario file, and turns it into a plan for the simulation.
 import json { Json }
 import ./chains { Announcement, Chain, OfficeId }
-import ./simulation { Move, Plan, Role }
+import ./simulation { Move, PartyId, Plan, Role }
 import ./tactics { Tactic }
 
-// `names` has each office's name, by its id.
+// `names` has each office's name and then each observer's, by its id.
 pub data Scenario { names: List<Text>, plan: Plan }
 
 pub data Invalid { message: Text }
@@ -15,7 +15,12 @@ fn is_printable(name: Str) -> Bool {
   not name.is_blank() and not name.char_list().any(c => c.is_unsafe_to_print())
 }
 
-data ScenarioFile is Json { offices: List<OfficeSpec>, rounds: Size?, moves: List<MoveSpec> = [] }
+data ScenarioFile is Json {
+  offices: List<OfficeSpec>,
+  observers: List<Name> = [],
+  rounds: Size?,
+  moves: List<MoveSpec> = [],
+}
 
 // An office with a tactic is a colluder.
 data OfficeSpec is Json { name: Name, comments: List<Text> = [], tactic: Tactic? }
@@ -38,11 +43,12 @@ spec fn holds_file(source: [u8], file: ScenarioFile) -> Bool {
   is_utf8(json.unmarked(source)) and json.means_strictly(json.unmarked(source), file)
 }
 
-// The offices, the rounds and the scripted moves are the file's, and nothing is reordered. The rest
-// of the moves are the tactics'.
+// The offices, the observers, the rounds and the scripted moves are the file's, and nothing is
+// reordered. The rest of the moves are the tactics'.
 spec fn Scenario.matches(self, file: ScenarioFile) -> Bool {
-  @names.size == file.offices.size
+  @names.size == file.offices.size + file.observers.size
     and @plan.roles.size == file.offices.size
+    and @plan.observer_count == file.observers.size
     and @plan.rounds == (file.rounds else file.offices.size)
     and @plan.moves.size >= file.moves.size
     and every id, office in file.offices {
@@ -51,6 +57,7 @@ spec fn Scenario.matches(self, file: ScenarioFile) -> Bool {
         :colluder => office.tactic is not none
       }
     }
+    and every at, name in file.observers { @names[file.offices.size + at] == name }
     and every at, written in file.moves { is_written_as(@plan.moves[at], written, @names) }
     and @plan.moves[file.moves.size..] == tactic_moves(file.offices, @plan.roles)
 }
@@ -63,7 +70,7 @@ spec fn is_written_as(move: Move, written: MoveSpec, names: [Text]) -> Bool {
     and are_named(move.chain.endorsers.value, written.endorsers, names)
 }
 
-spec fn are_named(ids: [OfficeId], written: [Name], names: [Text]) -> Bool {
+spec fn are_named(ids: [PartyId], written: [Name], names: [Text]) -> Bool {
   ids.size == written.size and every at in 0..ids.size { names.get(ids[at]) == written[at] }
 }
 
@@ -71,16 +78,22 @@ spec fn are_named(ids: [OfficeId], written: [Name], names: [Text]) -> Bool {
 spec fn ScenarioFile.is_playable(self) -> Bool {
   colluders = @offices.count(office => office.tactic is not none)
   rounds = @rounds else @offices.size
-  @offices.all_distinct(office => office.name)
+  @has_distinct_names()
     and colluders < @offices.size
     and colluders < rounds
     and (colluders > 0 or @moves.is_empty())
     and every move in @moves {
       1 <= move.round <= rounds
         and @has_office(move.sender)
-        and every name in move.to { @has_office(name) }
+        and every name in move.to { @has_office(name) or @observers.has(name) }
         and every name in move.endorsers { @has_office(name) }
     }
+}
+
+spec fn ScenarioFile.has_distinct_names(self) -> Bool {
+  @offices.all_distinct(office => office.name)
+    and @observers.all_distinct(name => name)
+    and every name in @observers { not @has_office(name) }
 }
 
 spec fn ScenarioFile.has_office(self, name: Str) -> Bool {
@@ -106,7 +119,7 @@ fn resolve(file: ScenarioFile) -> Scenario {
   claim succeeds == file.is_playable()
   claim if succeeds { result.matches(file) and result.plan.can_agree() }
 
-  ids = number_offices(file.offices)
+  ids = number_parties(file)
   roles = file.offices.map(office => office.role())
 
   // Nobody knows how many offices collude, so the default is enough for all but one.
@@ -123,8 +136,10 @@ fn resolve(file: ScenarioFile) -> Scenario {
     fail Invalid { message: "there are moves, but no colluder to make them" }
   }
 
-  moves = file.moves.map(move => move.resolve(ids, rounds)) + tactic_moves(file.offices, roles)
-  Scenario { names: ids.keys(), plan: Plan { roles, rounds, moves } }
+  moves = file.moves.map(move => move.resolve(ids, roles.size, rounds))
+    + tactic_moves(file.offices, roles)
+  plan = Plan { roles, observer_count: file.observers.size, rounds, moves }
+  Scenario { names: ids.keys(), plan }
 }
 
 fn tactic_moves(offices: [OfficeSpec], roles: [Role]) -> List<Move> {
@@ -153,25 +168,37 @@ fn tactic_moves(offices: [OfficeSpec], roles: [Role]) -> List<Move> {
 }
 
 // Whether each id leads back to its own name.
-spec fn is_index_of(ids: Map<Text, OfficeId>, names: [Text]) -> Bool {
+spec fn is_index_of(ids: Map<Text, PartyId>, names: [Text]) -> Bool {
   every name, id in ids { names.get(id) == name }
 }
 
-fn number_offices(offices: [OfficeSpec]) -> Map<Text, OfficeId> {
-  claim succeeds == offices.all_distinct(office => office.name)
+fn number_parties(file: ScenarioFile) -> Map<Text, PartyId> {
+  claim succeeds == file.has_distinct_names()
   claim if succeeds {
-    result.size == offices.size and every id, office in offices {
-      result.entry_list()[id].key == office.name and result.entry_list()[id].value == id
-    }
+    result.size == file.offices.size + file.observers.size
+      and every id in 0..result.size { result.entry_list()[id].value == id }
+      and every id, office in file.offices { result.entry_list()[id].key == office.name }
+      and every at, name in file.observers {
+        result.entry_list()[file.offices.size + at].key == name
+      }
   }
 
-  var ids = Map<Text, OfficeId>()
-  for id, office in offices {
+  var ids = Map<Text, PartyId>()
+  for id, office in file.offices {
     if ids.has(office.name) {
       fail Invalid { message: "two offices are named {office.name}" }
     }
 
     ids[office.name] = id
+  }
+
+  for at, name in file.observers {
+    if ids.get(name) is some(id) {
+      both = if id < file.offices.size { "an office and an observer" } else { "two observers" }
+      fail Invalid { message: "{both} are named {name}" }
+    }
+
+    ids[name] = file.offices.size + at
   }
 
   ids
@@ -181,12 +208,12 @@ fn OfficeSpec.role(self) -> Role {
   if @tactic is none { :honest(Frozen.of(@comments)) } else { :colluder }
 }
 
-fn MoveSpec.resolve(self, ids: Map<Text, OfficeId>, rounds: Size) -> Move {
+fn MoveSpec.resolve(self, ids: Map<Text, PartyId>, office_count: Size, rounds: Size) -> Move {
   claim succeeds
     == (1 <= @round <= rounds
-      and ids.has(@sender)
+      and is_office(@sender, ids, office_count)
       and every name in @to { ids.has(name) }
-      and every name in @endorsers { ids.has(name) })
+      and every name in @endorsers { is_office(name, ids, office_count) })
   claim every names: List<Text> {
     if succeeds and is_index_of(ids, names) { is_written_as(result, self, names) }
   }
@@ -195,14 +222,28 @@ fn MoveSpec.resolve(self, ids: Map<Text, OfficeId>, rounds: Size) -> Move {
     fail Invalid { message: "a move is in round {@round}, but the rounds are 1 to {rounds}" }
   }
 
-  announcement = Announcement { sender: id_of(@sender, ids), batch: Frozen.of(@comments) }
-  Move {
-    round: @round,
-    to: @to.map(name => id_of(name, ids)),
-    chain: Chain { announcement, endorsers: Frozen.of(@endorsers.map(name => id_of(name, ids))) },
-  }
+  sender = office_id_of(@sender, ids, office_count)
+  to = @to.map(name => id_of(name, ids))
+  endorsers = Frozen.of(@endorsers.map(name => office_id_of(name, ids, office_count)))
+  announcement = Announcement { sender, batch: Frozen.of(@comments) }
+  Move { round: @round, to, chain: Chain { announcement, endorsers } }
 }
 
-fn id_of(name: Str, ids: Map<Text, OfficeId>) -> OfficeId {
+spec fn is_office(name: Str, ids: Map<Text, PartyId>, office_count: Int) -> Bool {
+  ids.get(name) is some(id) and id < office_count
+}
+
+fn id_of(name: Str, ids: Map<Text, PartyId>) -> PartyId {
   ids.get(name) else fail Invalid { message: "a move names {name}, which isn't an office" }
+}
+
+fn office_id_of(name: Str, ids: Map<Text, PartyId>, office_count: Size) -> OfficeId {
+  id = id_of(name, ids)
+  if id >= office_count {
+    fail Invalid {
+      message: "a move names {name} as its sender or an endorser, but it's an observer",
+    }
+  }
+
+  id
 }

@@ -69,6 +69,40 @@ test "a move needs a colluder, a round that's played and offices that exist" {
     == "there are moves, but no colluder to make them"
 }
 
+fn observed_by(names: Str, source: Str) -> Text { "\{\"observers\": [{names}], {source[1..]}" }
+
+test "observers come after the offices, can be sent moves, and leave the rounds as they are" {
+  expect parse(observed_by(`"press", "clerk"`, with_move(2, "clerk"))) == Scenario {
+    names: ["north", "east", "press", "clerk"],
+    plan: Plan {
+      roles: [:honest(batch("a")), :colluder],
+      observer_count: 2,
+      rounds: 2,
+      moves: [Move { round: 2, to: [3], chain: chain(1, "x", [1, 0]) }],
+    },
+  }
+
+  expect problem(observed_by(`"clerk"`, "\{{two_offices}, \"rounds\": 1}"))
+    == "with 1 colluder, rounds must be at least 2"
+  expect problem(observed_by(`"clerk"`, `{"offices": [{"name": "a", "tactic": "silent"}]}`))
+    == "there is no honest office"
+}
+
+test "each observer needs a printable name of its own" {
+  source = "\{{two_offices}}"
+  expect problem(observed_by(`"a", "b", "a"`, source)) == "two observers are named a"
+  expect problem(observed_by(`"a", "east"`, source)) == "an office and an observer are named east"
+  expect problem(observed_by(`"East", "east "`, source)) == "accepted"
+  expect problem(observed_by("\"a\", \"{each("", " ", `a\nb`)}\"", source))
+    == `"observers[1]": must be one line of text that isn't blank`
+}
+
+test "an observer can't be a move's sender or one of its endorsers" {
+  (office, observer) = each((`"sender": "east"`, `"sender": "clerk"`), (`["east",`, `["clerk",`))
+  expect problem(observed_by(`"clerk"`, with_move(1, "north").replace(office, observer)))
+    == "a move names clerk as its sender or an endorser, but it's an observer"
+}
+
 test "a misspelled field doesn't turn a colluder into an honest office" {
   expect problem(`{"offices": [{"name": "a", "tactics": "silent"}]}`).contains("tactics")
 }

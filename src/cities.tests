@@ -41,6 +41,7 @@ data DraftMove {
   length: Few,
   before: Pick?,
   after: Pick?,
+  is_late: Bool,
 }
 
 // One honest office with its `own` batch sits among the `others`, where none is a colluder.
@@ -83,7 +84,12 @@ fn DraftMove.resolve(self, plan: Plan, colluders: [OfficeId]) -> Move {
   if @also_to is some(id) { to.push(id % party_count) }
 
   announcement = Announcement { sender: endorsers[0], batch: @bundle.batch() }
-  Move { round, to, chain: Chain { announcement, endorsers: Frozen.of(endorsers) } }
+  Move {
+    round,
+    to,
+    chain: Chain { announcement, endorsers: Frozen.of(endorsers) },
+    is_late: @is_late,
+  }
 }
 
 data FileOffice is Json { name: Text, comments: List<Text>, tactic: Text? }
@@ -94,6 +100,7 @@ data FileMove is Json {
   sender: Text,
   comments: List<Text>,
   endorsers: List<Text>,
+  late: Bool,
 }
 
 data File is Json {
@@ -117,6 +124,7 @@ pub fn Draft.file(self) -> Text {
     sender: office_names[move.chain.announcement.sender],
     comments: move.chain.announcement.batch.value,
     endorsers: move.chain.endorsers.map(id => office_names[id]),
+    late: move.is_late,
   })
 
   json.encode(File { offices, observers: observer_names[..@observers], rounds: plan.rounds, moves })

@@ -63,12 +63,18 @@ spec fn is_justified(event: Event, roles: [Role], events: [Event]) -> Bool {
   }
 }
 
-// Whether the colluders can make this move count by themselves: an honest office or an observer
-// gets it, with enough of their own names for its round.
+// Whether the colluders can make this move count by themselves, with someone who gets it.
 spec fn is_in_time(move: Move, plan: Plan) -> Bool {
+  any to in move.to { is_in_time_for(to, move, plan) }
+}
+
+// Whether the move has enough of the colluders' own names for its round, and `to` is an honest
+// office or an observer. An observer needs one more name on a late move.
+spec fn is_in_time_for(to: Int, move: Move, plan: Plan) -> Bool {
   has_enough_endorsers(move.chain, move.round)
     and every endorser in move.chain.endorsers { is_colluder(plan.roles, endorser) }
-    and any to in move.to { plan.keeps_list(to) }
+    and plan.keeps_list(to)
+    and if move.is_late and plan.is_observer(to) { move.chain.endorsers.size > move.round }
 }
 
 // Whether some move announces this in time, in one of the first `rounds` rounds.

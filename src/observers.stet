@@ -10,11 +10,29 @@ pub type Observer {
 
 pub fn Observer.new() -> Observer { Observer { ledger: Ledger.new(), to_pass_on: [] } }
 
-pub fn Observer.receive(edit self, chain: Chain, round: Size, registry: Registry) -> Response {
-  claim @ledger.has_judged(old @ledger, chain, chain.is_valid(round, registry), result)
+// The round in which the offices would judge a chain that an observer accepted. A late one misses
+// its own round, so it needs one more endorser, or the offices would refuse what the observer
+// lists.
+pub fn passing_round(round: Size, is_late: Bool) -> Int {
+  if is_late { round + 1 } else { round }
+}
+
+pub fn Observer.receive(
+  edit self,
+  chain: Chain,
+  round: Size,
+  is_late: Bool,
+  registry: Registry,
+) -> Response {
+  claim @ledger.has_judged(
+    old @ledger,
+    chain,
+    chain.is_valid(passing_round(round, is_late), registry),
+    result,
+  )
   claim @to_pass_on == if result is :accepted { old @to_pass_on + [chain] } else { old @to_pass_on }
 
-  response = @ledger.judge(chain, round, registry)
+  response = @ledger.judge(chain, passing_round(round, is_late), registry)
   if response is :accepted { @to_pass_on.push(chain) }
   response
 }

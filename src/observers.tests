@@ -13,8 +13,8 @@ fn registry() -> Registry {
 test "a new batch is passed on once and unchanged, however often it arrives" {
   var observer = Observer.new()
   expect observer.pass_on().is_empty()
-  expect observer.receive(chain(1, "a", [1]), 1, registry()) == :accepted
-  expect observer.receive(chain(1, "a", [1, 2]), 1, registry()) == :ignored
+  expect observer.receive(chain(1, "a", [1]), 1, is_late: false, registry()) == :accepted
+  expect observer.receive(chain(1, "a", [1, 2]), 1, is_late: false, registry()) == :ignored
   expect observer.pass_on() == [chain(1, "a", [1])]
   expect observer.pass_on().is_empty()
   expect observer.ledger.entry(1) == :batch(batch("a"))
@@ -22,15 +22,27 @@ test "a new batch is passed on once and unchanged, however often it arrives" {
 
 test "a refused chain is neither listed nor passed on" {
   var observer = Observer.new()
-  expect observer.receive(chain(1, "a", [1]), 2, registry()) == :refused(:too_short)
-  expect observer.receive(chain(1, "d", [1, 2]), 2, registry()) == :refused(:forged)
+  expect observer.receive(chain(1, "a", [1]), 2, is_late: false, registry()) == :refused(:too_short)
+  expect observer.receive(chain(1, "d", [1, 2]), 2, is_late: false, registry()) == :refused(:forged)
   expect observer.pass_on().is_empty()
   expect observer.ledger.entry(1) == :silent
 }
 
 test "a second batch marks its sender as faulty and is passed on, and a third isn't" {
   var observer = Observer.new()
-  for comment in ["a", "b", "c"] { _ = observer.receive(chain(1, comment, [1]), 1, registry()) }
+  for comment in ["a", "b", "c"] {
+    _ = observer.receive(chain(1, comment, [1]), 1, is_late: false, registry())
+  }
+
   expect observer.pass_on() == [chain(1, "a", [1]), chain(1, "b", [1])]
   expect observer.ledger.entry(1) == :faulty
+}
+
+test "a late chain needs one more endorser than its round's number, unless it's old news" {
+  var observer = Observer.new()
+  expect observer.receive(chain(1, "a", [1, 2]), 2, is_late: true, registry())
+    == :refused(:too_short)
+  expect observer.receive(chain(1, "a", [1, 2, 3]), 2, is_late: true, registry()) == :accepted
+  expect observer.receive(chain(1, "a", [1, 2]), 2, is_late: true, registry()) == :ignored
+  expect observer.pass_on() == [chain(1, "a", [1, 2, 3])]
 }

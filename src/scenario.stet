@@ -31,6 +31,7 @@ data MoveSpec is Json {
   sender: Name,
   comments: List<Text>,
   endorsers: List<Name>,
+  late: Bool = false,
 }
 
 // Whether the source is a scenario file, and this is what it says.
@@ -64,6 +65,7 @@ spec fn Scenario.matches(self, file: ScenarioFile) -> Bool {
 
 spec fn is_written_as(move: Move, written: MoveSpec, names: [Text]) -> Bool {
   move.round == written.round
+    and move.is_late == written.late
     and names.get(move.chain.announcement.sender) == written.sender
     and move.chain.announcement.batch.value == written.comments
     and are_named(move.to, written.to, names)
@@ -226,7 +228,7 @@ fn MoveSpec.resolve(self, ids: Map<Text, PartyId>, office_count: Size, rounds: S
   to = @to.map(name => id_of(name, ids))
   endorsers = Frozen.of(@endorsers.map(name => office_id_of(name, ids, office_count)))
   announcement = Announcement { sender, batch: Frozen.of(@comments) }
-  Move { round: @round, to, chain: Chain { announcement, endorsers } }
+  Move { round: @round, to, chain: Chain { announcement, endorsers }, is_late: @late }
 }
 
 spec fn is_office(name: Str, ids: Map<Text, PartyId>, office_count: Int) -> Bool {

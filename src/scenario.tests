@@ -103,6 +103,13 @@ test "an observer can't be a move's sender or one of its endorsers" {
     == "a move names clerk as its sender or an endorser, but it's an observer"
 }
 
+test "a move is late only if it says so" {
+  is_late = each(false, true)
+  source = with_move(1, "north").replace(`"round"`, "\"late\": {is_late}, \"round\"")
+  expect parse(source).plan.moves[0].is_late == is_late
+  expect not parse(with_move(1, "north")).plan.moves[0].is_late
+}
+
 test "a misspelled field doesn't turn a colluder into an honest office" {
   expect problem(`{"offices": [{"name": "a", "tactics": "silent"}]}`).contains("tactics")
 }

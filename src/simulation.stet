@@ -21,8 +21,9 @@ pub fn colluder_count(roles: [Role]) -> Size {
 
 // The colluders send this chain to these parties in this round. They can write anything in it.
 // Their own names in it are genuine, since they share their keys. An honest office's name is
-// genuine only if that office has endorsed the announcement by then.
-pub data Move { round: Int, to: List<PartyId>, chain: Chain }
+// genuine only if that office has endorsed the announcement by then. A late move arrives at the
+// very end of its round, after the observers have passed things on.
+pub data Move { round: Int, to: List<PartyId>, chain: Chain, is_late: Bool = false }
 
 // An office's id is its position in `roles`.
 pub data Plan { roles: List<Role>, observer_count: Size = 0, rounds: Size, moves: List<Move> }
@@ -38,7 +39,7 @@ pub data Event { round: Size, party: PartyId, chain: Chain, flaw: Flaw? }
 pub data Outcome { lists: List<ClosingList?>, events: List<Event> }
 
 // All that one party sends to another in one round.
-data Packet { to: PartyId, chains: Frozen<List<Chain>> }
+data Packet { to: PartyId, chains: Frozen<List<Chain>>, is_late: Bool = false }
 
 // A colluder follows no rules and keeps no state, so it has none in `offices`.
 type City {
@@ -214,9 +215,11 @@ fn City.play_round(edit self, plan: Plan, edit network: Network) {
   round = @round + 1
   from_colluders = @collude(plan.moves.filter(move => move.round == round))
   relays = @start_round()
-  packets = address(relays, 0, @offices.size + @observers.size) + from_colluders
+  packets = address(relays, 0, @offices.size + @observers.size)
+    + from_colluders.filter(packet => not packet.is_late)
   @exchange(packets, edit network)
   @pass_on(edit network)
+  @exchange(from_colluders.filter(packet => packet.is_late), edit network)
 
   prove every from in 0..@roles.size {
     every to in 0..@roles.size {
@@ -280,7 +283,7 @@ fn City.collude(edit self, moves: [Move]) -> List<Packet> {
     for endorser in move.chain.endorsers { @endorse_if_colluder(endorser, move.chain.announcement) }
 
     chains = Frozen<List<Chain>>.of([move.chain])
-    for to in move.to { packets.push(Packet { to, chains }) }
+    for to in move.to { packets.push(Packet { to, chains, is_late: move.is_late }) }
   }
 
   packets
@@ -393,11 +396,13 @@ fn City.deliver(edit self, packet: Packet) {
   if packet.to >= @offices.size {
     edit observer = @observers[packet.to - @offices.size]
     for chain in packet.chains.value {
-      record(edit @events, @round, packet.to, chain, observer.receive(chain, @round, @registry))
+      response = observer.receive(chain, @round, packet.is_late, @registry)
+      record(edit @events, @round, packet.to, chain, response)
     }
   } else if edit @offices[packet.to] is some(office) {
     for chain in packet.chains.value {
-      record(edit @events, @round, packet.to, chain, office.receive(chain, @registry))
+      response = office.receive(chain, @registry)
+      record(edit @events, @round, packet.to, chain, response)
     }
   }
 }

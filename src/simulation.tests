@@ -95,6 +95,41 @@ test "a second batch that reaches only an observer makes its sender faulty in ev
   ]) == all_with(:faulty)
 }
 
+test "a late move counts with an office as usual, and with an observer only a round earlier" {
+  (to, last_chance) = each((PartyId(0), 3), (PartyId(5), 2))
+  round = each(1..=4)
+  move = Move { round, to: [to], chain: chain(2, "x", [2, 3, 4]), is_late: true }
+  expect observed([move]) == all_with(if round <= last_chance { listed("x") } else { :silent })
+}
+
+test "what an observer accepts late shares a packet with the next round's news, and goes first" {
+  var lossless = Network.new(0, 1, seed: each(0..3))
+  moves = [
+    Move { round: 2, to: [3], chain: chain(2, "y", [2, 1]) },
+    Move { round: 1, to: [3], chain: chain(1, "x", [1, 2]), is_late: true },
+  ]
+  plan = Plan { roles: [honest("a"), :colluder, :colluder], observer_count: 1, rounds: 3, moves }
+  expect run(plan, edit lossless).events.filter(event => event.party == 0) == [
+    Event { round: 2, party: 0, chain: chain(1, "x", [1, 2]), flaw: none },
+    Event { round: 2, party: 0, chain: chain(2, "y", [2, 1]), flaw: none },
+  ]
+
+  // There are two moves, and the office and the observer each send to three others in two rounds.
+  expect lossless.traffic.packets == 14
+}
+
+test "a late move arrives after what the observers pass on, whatever the network does" {
+  var lossy = Network.new(60, 5, seed: each(0..20))
+  moves = [
+    Move { round: 1, to: [0], chain: chain(1, "late", [1]), is_late: true },
+    Move { round: 1, to: [2], chain: chain(1, "whispered", [1]) },
+    Move { round: 1, to: [0], chain: chain(1, "direct", [1]) },
+  ]
+  plan = Plan { roles: [honest("a"), :colluder], observer_count: 1, rounds: 2, moves }
+  heard = run(plan, edit lossy).events.filter(event => event.party == 0).map(event => event.chain)
+  expect heard == [chain(1, "direct", [1]), chain(1, "whispered", [1])]
+}
+
 test "an observer's name is no endorsement" {
   expect observed([Move { round: 4, to: [0, 6], chain: chain(2, "x", [2, 3, 4, 5]) }])
     == all_with(:silent)
@@ -126,6 +161,7 @@ data Sketch {
   length: Rounds,
   sender: Id?,
   padding: Id?,
+  is_late: Bool,
 }
 
 fn Sketch.move(self, party_count: Size) -> Move {
@@ -135,6 +171,7 @@ fn Sketch.move(self, party_count: Size) -> Move {
     round: @round,
     to: @to.map(id => Size(id % party_count)),
     chain: chain(@sender else @first, @word.name, names),
+    is_late: @is_late,
   }
 }
 

@@ -3,6 +3,14 @@ import ./chains { Batch }
 import ./ledgers { Entry }
 import ./simulation { ClosingList, Plan }
 
+data Message {
+  to: List<Size>,
+  sender: Size,
+  content: Batch,
+  names: List<Size>,
+  is_late: Bool = false,
+}
+
 // The textbook protocol, with no network, and no limit on the batches that an office relays.
 pub fn model(plan: Plan) -> List<ClosingList?> {
   ids = List<Size>.filled_by(plan.roles.size, id => id)
@@ -11,6 +19,7 @@ pub fn model(plan: Plan) -> List<ClosingList?> {
   var known = List<(Size, Size, Batch)>()
   var endorsed = List<(Size, Size, Batch)>()
   var fresh = List<(Size, Batch, List<Size>)>()
+  var held_over = List<Message>()
   for id, role in plan.roles {
     if role is :honest(own) {
       known.push((id, id, own))
@@ -19,20 +28,27 @@ pub fn model(plan: Plan) -> List<ClosingList?> {
   }
 
   for round in 1..=plan.rounds {
-    var sent = List<(List<Size>, Size, Batch, List<Size>)>()
+    var sent = replace(edit held_over, [])
     for (sender, content, names) in replace(edit fresh, []) {
       endorsed.push((names[names.size - 1], sender, content))
-      sent.push((honest_ids + observer_ids, sender, content, names))
+      sent.push(Message { to: honest_ids + observer_ids, sender, content, names })
     }
 
     for move in plan.moves.filter(move => move.round == round) {
       said = move.chain.announcement
-      sent.push((move.to, said.sender, said.batch, move.chain.endorsers.value))
+      names = move.chain.endorsers.value
+      sent.push(Message {
+        to: move.to,
+        sender: said.sender,
+        content: said.batch,
+        names,
+        is_late: move.is_late,
+      })
     }
 
-    // What an observer passes on joins the end of the queue.
     while not sent.is_empty() {
-      (recipients, sender, content, names) = sent.remove(0)
+      next = sent.find_where(message => not message.is_late) else 0
+      Message { to: recipients, sender, content, names, is_late } = sent.remove(next)
       is_genuine = names.all(id => not honest_ids.has(id) or endorsed.has((id, sender, content)))
       is_distinct = Set.of(names).size == names.size
       if not (names.size >= round and names[0] == sender and is_distinct and is_genuine) {
@@ -44,9 +60,10 @@ pub fn model(plan: Plan) -> List<ClosingList?> {
         if honest_ids.has(to) {
           known.push((to, sender, content))
           fresh.push((sender, content, names + [to]))
-        } else if observer_ids.has(to) {
+        } else if observer_ids.has(to) and (not is_late or names.size >= round + 1) {
           known.push((to, sender, content))
-          sent.push((honest_ids, sender, content, names))
+          passed = Message { to: honest_ids, sender, content, names }
+          if is_late { held_over.push(passed) } else { sent.push(passed) }
         }
       }
     }

@@ -84,6 +84,8 @@ spec fn ScenarioFile.is_playable(self) -> Bool {
     and colluders < @offices.size
     and colluders < rounds
     and (colluders > 0 or @moves.is_empty())
+    and (@observers.size > 0
+      or every office in @offices { office.tactic is not some(:whisper | :late_whisper) })
     and every move in @moves {
       1 <= move.round <= rounds
         and @has_office(move.sender)
@@ -138,10 +140,20 @@ fn resolve(file: ScenarioFile) -> Scenario {
     fail Invalid { message: "there are moves, but no colluder to make them" }
   }
 
+  if file.observers.is_empty() { check_no_whispers(file.offices) }
+
   moves = file.moves.map(move => move.resolve(ids, roles.size, rounds))
     + tactic_moves(file.offices, roles)
   plan = Plan { roles, observer_count: file.observers.size, rounds, moves }
   Scenario { names: ids.keys(), plan }
+}
+
+fn check_no_whispers(offices: [OfficeSpec]) {
+  for office in offices {
+    if office.tactic is some(tactic) and tactic.needs_observer() {
+      fail Invalid { message: "{office.name} plays {tactic.name}, but there is no observer" }
+    }
+  }
 }
 
 fn tactic_moves(offices: [OfficeSpec], roles: [Role]) -> List<Move> {

@@ -110,6 +110,14 @@ test "a move is late only if it says so" {
   expect not parse(with_move(1, "north")).plan.moves[0].is_late
 }
 
+test "a whisper needs an observer" {
+  tactic = each("whisper", "late_whisper")
+  source = "\{{two_offices}}".replace("silent", tactic)
+  expect problem(source) == "east plays {tactic}, but there is no observer"
+  expect problem(observed_by("", source)) == problem(source)
+  expect problem(observed_by(`"clerk"`, source)) == "accepted"
+}
+
 test "a misspelled field doesn't turn a colluder into an honest office" {
   expect problem(`{"offices": [{"name": "a", "tactics": "silent"}]}`).contains("tactics")
 }

@@ -1,18 +1,22 @@
 // Ready-made attacks. Each is only a list of moves, which a scenario could also spell out.
 import json { Json }
 import ./chains { Announcement, Batch, Chain, OfficeId }
-import ./simulation { Move, Role }
+import ./simulation { Move, PartyId, Role }
 
 pub type Tactic =
-  | silent        // Sends nothing.
-  | selfish       // Announces its batch properly, but relays nobody else's.
-  | two_faced     // Announces one batch to half of the honest offices, and another to the rest.
-  | last_moment   // Reveals its batch to one office, in the last round in which it can count.
+  | silent  // Sends nothing.
+  | selfish  // Announces its batch properly, but relays nobody else's.
+  | two_faced  // Announces one batch to half of the honest offices, and another to the rest.
+  | last_moment  // Reveals its batch to one office, in the last round in which it can count.
   | double_cross  // Announces its batch properly, and reveals a second at the last moment.
-  | too_late      // Reveals its batch a round after that, and tries to pad the chain.
-  | frame         // Announces its batch in an honest office's name.
+  | too_late  // Reveals its batch a round after that, and tries to pad the chain.
+  | frame  // Announces its batch in an honest office's name.
+  | whisper  // Reveals its batch to the first observer, in the last round in which it can count.
+  | late_whisper  // Makes the same move late.
 
 pub Tactic is Json
+
+pub fn Tactic.needs_observer(self) -> Bool { self is :whisper | :late_whisper }
 
 // Returns the moves by which the colluder `id` plays this tactic.
 pub fn Tactic.moves(self, id: OfficeId, batch: Batch, roles: [Role]) -> List<Move> {
@@ -20,6 +24,7 @@ pub fn Tactic.moves(self, id: OfficeId, batch: Batch, roles: [Role]) -> List<Mov
   honest = ids.filter(office => roles[office] is :honest(_))
   colluders = [id] + ids.filter(office => office != id and roles[office] is :colluder)
   target = honest[id % honest.size]
+  first_observer: PartyId = roles.size
 
   // With every colluder's endorsement, a chain is good up to this round.
   last_chance = colluders.size
@@ -41,9 +46,13 @@ pub fn Tactic.moves(self, id: OfficeId, batch: Batch, roles: [Role]) -> List<Mov
       send(last_chance + 1, [target], first, colluders + [target]),
     ]
     :frame => [send(1, honest, Announcement { sender: target, batch }, [target] + colluders)]
+    :whisper => [send(last_chance, [first_observer], first, colluders)]
+    :late_whisper => [
+      Move { ..send(last_chance, [first_observer], first, colluders), is_late: true },
+    ]
   }
 }
 
-fn send(round: Int, to: [OfficeId], announcement: Announcement, endorsers: [OfficeId]) -> Move {
+fn send(round: Int, to: [PartyId], announcement: Announcement, endorsers: [OfficeId]) -> Move {
   Move { round, to, chain: Chain { announcement, endorsers: Frozen.of(endorsers) } }
 }

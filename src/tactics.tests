@@ -10,9 +10,9 @@ fn roles() -> List<Role> {
 }
 
 table entry_after(tactic: Tactic) -> Entry {
-  :silent or :too_late or :frame => :silent
-  :selfish or :last_moment       => :batch(batch("x"))
-  :two_faced or :double_cross    => :faulty
+  :silent or :too_late or :frame or :late_whisper => :silent
+  :selfish or :last_moment or :whisper            => :batch(batch("x"))
+  :two_faced or :double_cross                     => :faulty
 }
 
 test "each mix of tactics ends as it should, in the fewest rounds allowed" {
@@ -27,8 +27,12 @@ test "each mix of tactics ends as it should, in the fewest rounds allowed" {
     :batch(batch("b")),
     entry_after(tactics[2]),
   ]
-  lists = simulation.run(Plan { roles: roles(), rounds: 4, moves }, edit links).lists
-  expect lists == [none, some(list), none, some(list), none]
+  observer_count = each(0, 2)
+  if observer_count == 0 and tactics.any(tactic => tactic.needs_observer()) { return }
+  lists =
+    simulation.run(Plan { roles: roles(), observer_count, rounds: 4, moves }, edit links).lists
+  expect lists[..5] == [none, some(list), none, some(list), none]
+  expect lists[5..] == List.filled(observer_count, some(list))
 }
 
 test "the last moment is the last round in which the colluders have enough endorsements" {
@@ -60,6 +64,10 @@ test "each other tactic makes exactly these moves" {
   ]
   expect Tactic.frame.moves(2, batch("x"), roles())
     == [Move { round: 1, to: [1, 3], chain: chain(1, "x", [1, 2, 0, 4]) }]
+
+  whisper = Move { round: 3, to: [5], chain: chain(2, "x", [2, 0, 4]) }
+  expect Tactic.whisper.moves(2, batch("x"), roles()) == [whisper]
+  expect Tactic.late_whisper.moves(2, batch("x"), roles()) == [Move { ..whisper, is_late: true }]
 }
 
 test "colluders in different positions pick on different honest offices" {
@@ -85,7 +93,7 @@ fn Seating.attacker(self) -> OfficeId { @honest - 1 + @before }
 fn Seating.colluders(self) -> Size { @before + 1 + @after }
 
 // Plays the tactic in the fewest rounds allowed, with each of its moves `delay` rounds late.
-fn Seating.play(self, tactic: Tactic, delay: Size = 0) -> Outcome {
+fn Seating.play(self, tactic: Tactic, delay: Size = 0, observer_count: Size = 0) -> Outcome {
   roles = List.filled(@honest - 1, Role.honest(batch("own")))
     + List.filled(@before + 1, Role.colluder)
     + [Role.honest(batch("own"))]
@@ -93,10 +101,10 @@ fn Seating.play(self, tactic: Tactic, delay: Size = 0) -> Outcome {
   moves = tactic.moves(@attacker(), Frozen.of(first_batch), roles)
     .map(move => Move { ..move, round: move.round + delay })
   var links = Network.new(0, 1, seed: 1)
-  simulation.run(Plan { roles, rounds: @colluders() + 1, moves }, edit links)
+  simulation.run(Plan { roles, observer_count, rounds: @colluders() + 1, moves }, edit links)
 }
 
-// The round in which each office that accepted these comments did so, in order.
+// The round in which each party that accepted these comments did so, in order.
 fn acceptances(outcome: Outcome, comments: [Text]) -> List<Size> {
   outcome.events
     .filter(event => event.flaw is none and event.chain.announcement.batch.value == comments)
@@ -166,4 +174,19 @@ test "a frame with the victim's own comments is a true relay, even in the first 
   list: List<Entry> = [:silent, :batch(batch("a")), :silent, :batch(batch("b")), :silent]
   expect refusals(outcome).is_empty()
   expect outcome.lists == [none, some(list), none, some(list), none]
+}
+
+test "a whisper reaches the offices in its own round, and the second observer in the next" {
+  seating = each_seating()
+  last_chance = seating.colluders()
+  expect acceptances(seating.play(:whisper, observer_count: 2), first_batch)
+    == times(1 + seating.honest, last_chance) + times(1, last_chance + 1)
+  expect acceptances(seating.play(:whisper, delay: 1, observer_count: 2), first_batch).is_empty()
+}
+
+test "a late whisper is refused for having too few endorsers" {
+  seating = each_seating()
+  outcome = seating.play(:late_whisper, observer_count: 2)
+  expect refusals(outcome) == [(seating.colluders(), :too_short)]
+  expect acceptances(outcome, first_batch).is_empty()
 }

@@ -6,5 +6,6 @@
     {"name": "market", "comments": ["Free parking"], "tactic": "double_cross"},
     {"name": "station", "comments": ["A new tram line"], "tactic": "last_moment"},
     {"name": "depot", "comments": ["Close the library"], "tactic": "frame"}
-  ]
+  ],
+  "observers": ["clerk"]
 }

@@ -1,4 +1,4 @@
-// endorse FILE [--seed N] [--loss PERCENT] [--tries N] [--trace]
+// endorse FILE [--seed N] [--loss PERCENT] [--tries N] [--trace] [--list NAME]
 import cli
 import io
 import system
@@ -9,14 +9,17 @@ import ./simulation { ClosingList, Event }
 
 // Simulates the offices in a scenario, and prints each honest office's and observer's closing list.
 data Options {
-  file: cli.FileOrDash,        // the scenario, as JSON, or - for standard input
-  seed: Int = 1,               // chooses the network's losses and the order of arrival
+  file: cli.FileOrDash,  // the scenario, as JSON, or - for standard input
+  seed: Int = 1,  // chooses the network's losses and the order of arrival
   loss: network.Percent = 20,  // the percent of packets and acknowledgments that are lost
-  tries: network.Tries = 4,    // how many times a packet can be sent in a round
-  trace: Bool,                 // also print each chain that one of them accepts or refuses
+  tries: network.Tries = 4,  // how many times a packet can be sent in a round
+  trace: Bool,  // also print each chain that one of them accepts or refuses
+  list: Text?,  // print only this observer's or honest office's list, and its part of any trace
 }
 
-Options is cli.Cli { file as "FILE", loss as "--loss PERCENT" }
+Options is cli.Cli {
+  file as "FILE", loss as "--loss PERCENT", list as "--list NAME"
+}
 
 fn read_scenario(file: cli.FileOrDash) -> Scenario {
   claim if succeeds {
@@ -52,6 +55,34 @@ fn simulate_and_print(scene: Scenario, options: Options) {
   print(report.traffic(links.traffic))
 }
 
+// Whether the output ends with the list that the scenario calls for, under this name. Without a
+// trace, there's nothing else.
+spec fn has_printed_one_list(scene: Scenario, name: Str, is_traced: Bool) -> Bool {
+  io.printed() is some(output) and any simulation.run returned outcome {
+    scene.plan.calls_for(outcome.lists) and any owner, kept in outcome.lists {
+      scene.names.get(owner) == name and kept is some(list) and {
+        ending = report.shown_list(owner, list, scene.names)
+        if is_traced { output.ends_with(ending) } else { output == ending }
+      }
+    }
+  }
+}
+
+fn simulate_and_print_one(scene: Scenario, name: Str, options: Options) {
+  proved require scene.plan.can_agree()
+  claim if succeeds { has_printed_one_list(scene, name, options.trace) }
+
+  owner = scene.list_owner(name)
+  var links = Network.new(options.loss, options.tries, options.seed)
+  outcome = simulation.run(scene.plan, edit links)
+  list = outcome.lists[owner] else panic("only a colluder has no list")
+  if options.trace {
+    print_trace(outcome.events.filter(event => event.party == owner), scene.names)
+  }
+
+  print(report.closing_list(owner, list, scene.names))
+}
+
 fn print(text: Str) {
   claim if succeeds { io.printed() == text.bytes }
 
@@ -68,8 +99,12 @@ fn print_lists(lists: [ClosingList?], names: [Text]) {
   for id, list in lists {
     invariant io.printed() == report.shown_lists(lists[..id], names)
 
-    if list is some(entries) { print(report.closing_list(id, entries, names)) }
+    if list is some(entries) { print("\n" + report.closing_list(id, entries, names)) }
   }
+}
+
+fn refuse(problem: scenario.Invalid) -> u8 {
+  io.report(2, "endorse: {system.unquoted_line(problem.message)}")
 }
 
 fn main() -> u8 {
@@ -78,7 +113,10 @@ fn main() -> u8 {
     any cli.read<Options> returned options {
       any io.Reader.read_all returned source {
         any read_scenario returned scene {
-          scene.is_read_from(source) and has_printed_lists(scene, options.trace)
+          scene.is_read_from(source) and match options.list {
+            none => has_printed_lists(scene, options.trace)
+            some(name) => has_printed_one_list(scene, name, options.trace)
+          }
         }
       }
     }
@@ -87,13 +125,21 @@ fn main() -> u8 {
   options = cli.read<Options>("endorse") catch e { return cli.report(e) }
   scene = read_scenario(options.file) catch e {
     return match e {
-      scenario.Invalid(problem) => io.report(2, "endorse: {system.unquoted_line(problem.message)}")
+      scenario.Invalid(problem) => refuse(problem)
       io.Error(reason) => io.report(2, "endorse: {reason}")
     }
   }
 
-  simulate_and_print(scene, options) catch e {
-    return io.report(3, "endorse: the output is incomplete: {e}")
+  {
+    match options.list {
+      none => simulate_and_print(scene, options)
+      some(name) => simulate_and_print_one(scene, name, options)
+    }
+  } catch e {
+    return match e {
+      scenario.Invalid(problem) => refuse(problem)
+      io.Error(reason) => io.report(3, "endorse: the output is incomplete: {reason}")
+    }
   }
 
   0

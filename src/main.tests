@@ -103,7 +103,9 @@ test "the example ends as the README says" with scenarios {
       depot: silent, no batch in time
     """
   with_tool(() => {
-    expect run_command("-", input: example.utf8_lossy()).stdout.count(expected) == 2
+    expect run_command("-", input: example.utf8_lossy()).stdout.count(expected) == 3
+    expect run_command("- --list clerk --loss 60 --tries 3 --seed 7", input: example.utf8_lossy())
+      == CommandResult { stdout: "Closing list of clerk (observer)\n{expected}\n" }
   })
 }
 
@@ -239,5 +241,133 @@ test "a scenario in which an observer endorses is refused, by that name" with sc
   stderr = "endorse: a move names clerk as its sender or an endorser, but it's an observer\n"
   with_tool(() => {
     expect run_command("-", input: source) == CommandResult { exit_code: 2, stderr }
+  })
+}
+
+test "an office's own list has a whispered batch, and not one whispered late" with scenarios {
+  source = """
+    \{
+      "offices": [
+        \{"name": "north", "comments": ["Later buses"]},
+        \{"name": "east", "comments": ["Free parking"], "tactic": "whisper"},
+        \{"name": "west", "comments": ["Close the pool"], "tactic": "late_whisper"}
+      ],
+      "observers": ["clerk", "press"]
+    }
+    """
+  stdout = """
+    Closing list of north
+      north: 1 comment
+        "Later buses"
+      east: 1 comment
+        "Free parking"
+      west: silent, no batch in time
+
+    """
+  with_tool(() => {
+    expect run_command("- --list north", input: source) == CommandResult { stdout }
+  })
+}
+
+test "an observer's list has what only another observer or an office heard in time" with scenarios {
+  source = """
+    \{
+      "offices": [
+        \{"name": "north", "comments": []},
+        \{"name": "east", "comments": ["yes"], "tactic": "selfish"},
+        \{"name": "west", "comments": [], "tactic": "silent"}
+      ],
+      "observers": ["clerk", "press"],
+      "moves": [
+        \{"round": 2, "to": ["clerk"], "sender": "east", "comments": ["no"],
+          "endorsers": ["east", "west"]},
+        \{"round": 2, "to": ["north", "press"], "sender": "west", "comments": ["maybe"],
+          "endorsers": ["west", "east"], "late": true}
+      ]
+    }
+    """
+  stdout = """
+    Closing list of press (observer)
+      north: 0 comments
+      east: FAULTY, announced two batches
+      west: 1 comment
+        "maybe"
+
+    """
+  with_tool(() => {
+    expect run_command("- --list press --loss 100", input: source) == CommandResult { stdout }
+  })
+}
+
+const late_city = """
+  \{
+    "offices": [
+      \{"name": "north", "comments": ["Later buses"]},
+      \{"name": "east", "comments": [], "tactic": "silent"},
+      \{"name": "west", "comments": [], "tactic": "silent"}
+    ],
+    "observers": ["clerk"],
+    "moves": [
+      \{"round": 1, "to": ["clerk"], "sender": "east", "comments": ["yes"],
+        "endorsers": ["east", "west"], "late": true},
+      \{"round": 2, "to": ["clerk"], "sender": "west", "comments": ["no"],
+        "endorsers": ["west", "east"], "late": true}
+    ]
+  }
+  """
+
+test "an observer's trace shows the late chains that it accepts and refuses" with scenarios {
+  stdout = """
+    round 1: clerk accepts 1 comment from north [north]
+    round 1: clerk accepts 1 comment from east [east > west]
+    round 2: clerk refuses 1 comment from west [west > east]: it has too few endorsers for this round
+    Closing list of clerk (observer)
+      north: 1 comment
+        "Later buses"
+      east: 1 comment
+        "yes"
+      west: silent, no batch in time
+
+    """
+  with_tool(() => {
+    expect run_command("- --list clerk --trace --loss 0", input: late_city)
+      == CommandResult { stdout }
+  })
+}
+
+test "an office's trace shows an observer's late chain in the next round" with scenarios {
+  stdout = """
+    round 2: north accepts 1 comment from east [east > west]
+    Closing list of north
+      north: 1 comment
+        "Later buses"
+      east: 1 comment
+        "yes"
+      west: silent, no batch in time
+
+    """
+  with_tool(() => {
+    expect run_command("- --list north --trace --loss 0", input: late_city)
+      == CommandResult { stdout }
+  })
+}
+
+test "a colluder's list or an unknown one is refused, by that name" with scenarios {
+  (name, problem) =
+    each(("market", "is a colluder and keeps no list"), ("Clerk", "isn't an office or an observer"))
+  with_tool(() => {
+    expect run_command("- --trace --list {name}", input: example.utf8_lossy())
+      == CommandResult { exit_code: 2, stderr: "endorse: --list names {name}, which {problem}\n" }
+  })
+}
+
+test "one party's trace and list are just as they are in the whole output" with scenarios {
+  (name, position) = each(("north", 1), ("clerk", 2))
+  command = "- --trace --loss 60 --seed {each(1..=3)}"
+  with_tool(() => {
+    whole = run_command(command, input: late_city).stdout
+    trace = whole.lines().filter(line => line.contains(": {name} ")).join("\n")
+    own = whole.split_text("\n\n").get(position) else panic("a list is missing")
+    expect run_command("{command} --list {name}", input: late_city).stdout == "{trace}\n{own}\n"
   })
 }

@@ -36,7 +36,7 @@ pub fn closing_list(owner: PartyId, list: ClosingList, names: [Text]) -> Text {
 
   // Every office has an entry, and the observers' ids come after theirs.
   label = if owner < list.size { "" } else { " (observer)" }
-  var text = "\nClosing list of {names[owner]}{label}\n"
+  var text = "Closing list of {names[owner]}{label}\n"
   for sender, entry in list { text.add("  {names[sender]}: {describe(entry)}") }
   text
 }

@@ -41,7 +41,6 @@ test "a comment can't pass for another line of the list" {
   comments: List<Text> = ["ok\"\n  b: FAULTY, announced two batches", ""]
   list: ClosingList = [:batch(Frozen.of(comments)), :silent]
   expect closing_list(0, list, ["a", "b"]).lines() == [
-    "",
     "Closing list of a",
     "  a: 2 comments",
     `    "ok\"\n  b: FAULTY, announced two batches"`,

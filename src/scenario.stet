@@ -119,6 +119,21 @@ pub fn parse(source: [u8]) -> Scenario {
   resolve(file)
 }
 
+// Returns the id of the honest office or observer that has this name.
+pub fn Scenario.list_owner(self, name: Str) -> PartyId {
+  claim if succeeds {
+    @names.get(result) == name and @plan.roles.get(result) is not some(:colluder)
+  }
+
+  id = @names.find_where(known => known == name)
+    else fail Invalid { message: "--list names {name}, which isn't an office or an observer" }
+  if @plan.roles.get(id) is some(:colluder) {
+    fail Invalid { message: "--list names {name}, which is a colluder and keeps no list" }
+  }
+
+  id
+}
+
 fn resolve(file: ScenarioFile) -> Scenario {
   claim succeeds == file.is_playable()
   claim if succeeds { result.matches(file) and result.plan.can_agree() }

@@ -2,20 +2,20 @@
 // compiled into the program.
 part of report
 
-// Every honest office's list and then every observer's, in order, each under its own name.
+// Every honest office's list and then every observer's, in order, each after a blank line.
 pub spec fn shown_lists(lists: [ClosingList?], names: [Text]) -> [u8] {
   range_list(0, min(lists.size, names.size)).flat_map(id => match lists[id] {
-    some(list) => shown_list(id, list, names)
+    some(list) => ['\n'] + shown_list(id, list, names)
     none => []
   })
 }
 
-spec fn shown_list(owner: Int, list: [Entry], names: [Text]) -> [u8] {
+pub spec fn shown_list(owner: Int, list: [Entry], names: [Text]) -> [u8] {
   name = names.get(owner) else return []
   title = if owner < list.size {
-    "\nClosing list of {name}\n".bytes
+    "Closing list of {name}\n".bytes
   } else {
-    "\nClosing list of {name} (observer)\n".bytes
+    "Closing list of {name} (observer)\n".bytes
   }
 
   title + range_list(0, min(list.size, names.size))

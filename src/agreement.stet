@@ -7,31 +7,149 @@ spec fn is_informed(seat: Office?, announcement: Announcement) -> Bool {
   if seat is some(office) { office.ledger.is_informed(announcement) } else { true }
 }
 
-// The heart of Dolev-Strong, which holds between rounds: whatever an honest office has endorsed,
-// every honest office has heard.
+spec fn City.party_count(self) -> Int { @roles.size + @observers.size }
+
+spec fn City.keeps_list(self, id: Int) -> Bool {
+  is_honest(@roles, id) or @roles.size <= id < @party_count()
+}
+
+spec fn City.is_cast_for(self, plan: Plan) -> Bool {
+  @roles == plan.roles and @observers.size == plan.observer_count
+}
+
+// The ledger of an honest office or an observer.
+spec fn City.ledger(self, id: Int) -> Ledger? {
+  if @offices.get(id) is some(some(office)) { return office.ledger }
+  if @observers.get(id - @offices.size) is some(observer) { observer.ledger } else { none }
+}
+
+spec fn City.has_informed(self, id: Int, announcement: Announcement) -> Bool {
+  if @ledger(id) is some(ledger) { ledger.is_informed(announcement) } else { true }
+}
+
+spec fn City.offices_are_informed(self, announcement: Announcement) -> Bool {
+  every id in 0..@offices.size { is_informed(@offices[id], announcement) }
+}
+
+spec fn City.all_are_informed(self, announcement: Announcement) -> Bool {
+  @offices_are_informed(announcement)
+    and every at in 0..@observers.size { @observers[at].ledger.is_informed(announcement) }
+}
+
+// What holds between rounds.
 spec fn City.is_settled(self) -> Bool {
+  @relays_have_arrived() and @passed_chains_have_arrived() and @can_wait_a_round()
+}
+
+// The heart of Dolev-Strong: whatever an honest office has endorsed, everyone has heard.
+spec fn City.relays_have_arrived(self) -> Bool {
   every from in 0..@roles.size {
     every announcement: Announcement {
       if @roles[from] is :honest(_) and @registry.has(from, announcement) {
-        every to in 0..@roles.size { is_informed(@offices[to], announcement) }
+        @all_are_informed(announcement)
       }
     }
   }
 }
 
-// Whether this is the same city as `earlier`, and no office has forgotten anything since.
-spec fn City.follows(self, earlier: City) -> Bool {
-  @roles == earlier.roles and every id in 0..@roles.size {
+// Whatever an observer has passed on, every honest office has heard.
+spec fn City.passed_chains_have_arrived(self) -> Bool {
+  every at in 0..@observers.size {
     every announcement: Announcement {
-      if is_informed(earlier.offices[id], announcement) { is_informed(@offices[id], announcement) }
+      if @observers[at].has_passed_on(announcement) { @offices_are_informed(announcement) }
     }
   }
 }
 
+// Whether all that the observers have yet to pass on will still be valid in the next round.
+spec fn City.can_wait_a_round(self) -> Bool {
+  every observer in @observers {
+    every chain in observer.to_pass_on { chain.endorsers.size > @round }
+  }
+}
+
+// Whether this is the same city as `earlier`, and nobody has forgotten anything since.
+spec fn City.follows(self, earlier: City) -> Bool {
+  @roles == earlier.roles
+    and @observers.size == earlier.observers.size
+    and every id in 0..@roles.size {
+      every announcement: Announcement {
+        if is_informed(earlier.offices[id], announcement) {
+          is_informed(@offices[id], announcement)
+        }
+      }
+    }
+    and every at in 0..@observers.size {
+      every announcement: Announcement {
+        if earlier.observers[at].ledger.is_informed(announcement) {
+          @observers[at].ledger.is_informed(announcement)
+        }
+      }
+    }
+}
+
+// Whether packets have arrived since `earlier`, and nothing else has happened.
+spec fn City.has_only_received(self, earlier: City) -> Bool {
+  @follows(earlier)
+    and @round == earlier.round
+    and identical(@registry, earlier.registry)
+    and every at in 0..@observers.size {
+      every announcement: Announcement {
+        if @observers[at].has_passed_on(announcement) {
+          earlier.observers[at].has_passed_on(announcement)
+        }
+      }
+    }
+}
+
+// Whether the packet's addressee would find this chain in it valid.
+spec fn City.counts(self, chain: Chain, packet: Packet) -> Bool {
+  chain.is_valid(@round, @registry)
+    and if packet.is_late and packet.to >= @roles.size { chain.endorsers.size > @round }
+}
+
 // Whether the packet's addressee has heard all that the packet's valid chains announce.
 spec fn City.has_taken_in(self, packet: Packet) -> Bool {
-  packet.to < @offices.size and every chain in packet.chains.value {
-    if chain.is_valid(@round, @registry) { is_informed(@offices[packet.to], chain.announcement) }
+  packet.to < @party_count() and every chain in packet.chains.value {
+    if @counts(chain, packet) { @has_informed(packet.to, chain.announcement) }
+  }
+}
+
+// Whether each event since `earlier` is of this round, and is about a chain in one of the packets,
+// which was valid if it was accepted.
+spec fn City.has_recorded_only(self, packets: [Packet], earlier: City) -> Bool {
+  every event in @events {
+    earlier.events.has(event)
+      or (event.round == @round and any packet in packets {
+        event.party == packet.to
+          and packet.chains.value.has(event.chain)
+          and if event.flaw is none { @counts(event.chain, packet) }
+      })
+  }
+}
+
+// Whether anyone has accepted this announcement, or its sender isn't a colluder.
+spec fn City.is_known(self, announcement: Announcement) -> Bool {
+  not is_colluder(@roles, announcement.sender) or any event in @events {
+    event.flaw is none and event.chain.announcement == announcement
+  }
+}
+
+// Whether the packet makes this announcement count, by the colluders' names alone.
+spec fn City.reveals(self, packet: Packet, announcement: Announcement) -> Bool {
+  @keeps_list(packet.to) and any chain in packet.chains.value {
+    chain.announcement == announcement
+      and @counts(chain, packet)
+      and not names_honest_office(chain, @roles)
+  }
+}
+
+// Whether these packets reveal all that has become known since `earlier`.
+spec fn City.has_learned_only_from(self, packets: [Packet], earlier: City) -> Bool {
+  every announcement: Announcement {
+    if @is_known(announcement) and not earlier.is_known(announcement) {
+      any packet in packets { @reveals(packet, announcement) }
+    }
   }
 }
 
@@ -48,6 +166,30 @@ spec fn has_relayed(
       any chain in chains {
         chain.announcement == announcement and chain.is_valid(round, now)
       }
+    }
+  }
+}
+
+// An honest office's endorsement was either heard before this round, or relayed in it.
+proof fn relay_has_arrived(
+  before: City,
+  city: City,
+  from: OfficeId,
+  chains: Frozen<List<Chain>>,
+  announcement: Announcement,
+) {
+  require before.relays_have_arrived(), city.follows(before), is_honest(city.roles, from)
+  require has_relayed(from, chains.value, city.round, before.registry, city.registry)
+  require every to in 0..city.party_count() {
+    if to != from and chains.size > 0 { city.has_taken_in(Packet { to, chains }) }
+  }
+
+  claim if city.registry.has(from, announcement) { city.all_are_informed(announcement) }
+
+  if city.registry.has(from, announcement) and not before.registry.has(from, announcement) {
+    prove every to in 0..city.party_count() { city.has_informed(to, announcement) }
+    prove every at in 0..city.observers.size {
+      city.has_informed(city.roles.size + at, announcement)
     }
   }
 }
@@ -74,12 +216,16 @@ spec fn colluder_ids(roles: [Role]) -> [Int] {
   if last is :colluder { earlier + [roles.size - 1] } else { earlier }
 }
 
-// What one honest office holds, every other has heard. Either the office relayed it, or it arrived
-// in the last round, on a chain so long that some honest office in it had already relayed it.
+spec fn City.can_agree(self) -> Bool {
+  @round > colluder_count(@roles) and any role in @roles { role is :honest(_) }
+}
+
+// What one honest office holds, everyone has heard. Either the office relayed it, or it arrived in
+// the last round, on a chain so long that some honest office in it had already relayed it.
 proof fn news_has_spread(city: City, holder: OfficeId, announcement: Announcement) {
-  require city.is_settled(), city.round > colluder_count(city.roles), holder < city.offices.size
+  require city.is_settled(), city.can_agree(), holder < city.offices.size
   claim if city.offices[holder] is some(office) and office.ledger.holds(announcement) {
-    every to in 0..city.offices.size { is_informed(city.offices[to], announcement) }
+    city.all_are_informed(announcement)
   }
 
   if city.offices[holder] is some(office)
@@ -88,49 +234,88 @@ proof fn news_has_spread(city: City, holder: OfficeId, announcement: Announcemen
   }
 }
 
-// Any two honest offices have the same entry for each sender.
+// What one honest office has heard, everyone has heard too.
+proof fn office_informs_all(city: City, from: OfficeId, announcement: Announcement) {
+  require city.is_settled(), city.can_agree(), is_honest(city.roles, from)
+  require is_informed(city.offices[from], announcement)
+  claim city.all_are_informed(announcement)
+
+  // If it holds this one, that has spread. If it holds two others, everyone has marked the sender.
+  news_has_spread(city, from, announcement)
+  if city.offices[from] is some(office)
+      and office.ledger.heard.get(announcement.sender) is some(:two(first, second)) {
+    news_has_spread(city, from, Announcement { ..announcement, batch: first })
+    news_has_spread(city, from, Announcement { ..announcement, batch: second })
+  }
+}
+
+// What an observer holds, everyone has heard. Either the observer passed it on to an honest office,
+// or it's on a chain so long that some honest office in it had already relayed it.
+proof fn observed_news_has_spread(city: City, at: Size, announcement: Announcement) {
+  require city.is_settled(), city.can_agree(), at < city.observers.size
+  claim if city.observers[at].ledger.holds(announcement) { city.all_are_informed(announcement) }
+
+  spec observer = city.observers[at]
+  if observer.to_pass_on.first_where(chain => chain.announcement == announcement) is some(chain) {
+    has_honest_endorser(city, chain)
+  } else if observer.ledger.holds(announcement)
+      and city.roles.find_where(role => role is :honest(_)) is some(office) {
+    prove observer.has_passed_on(announcement)
+    office_informs_all(city, office, announcement)
+  }
+}
+
+// What any party has heard, every other has heard too.
+proof fn party_informs_all(city: City, from: Int, announcement: Announcement) {
+  require city.is_settled(), city.can_agree()
+  claim if city.ledger(from) is some(ledger) and ledger.is_informed(announcement) {
+    city.all_are_informed(announcement)
+  }
+
+  if city.ledger(from) is some(ledger) and ledger.is_informed(announcement) {
+    if from < city.roles.size {
+      office_informs_all(city, from, announcement)
+    } else {
+      spec at = from - city.roles.size
+      observed_news_has_spread(city, at, announcement)
+      if ledger.heard.get(announcement.sender) is some(:two(first, second)) {
+        observed_news_has_spread(city, at, Announcement { ..announcement, batch: first })
+        observed_news_has_spread(city, at, Announcement { ..announcement, batch: second })
+      }
+    }
+  }
+}
+
+// Any two parties that keep a list have the same entry for each sender.
 proof fn all_agree(city: City) {
-  require city.is_settled(), city.round > colluder_count(city.roles)
-  claim every a in 0..city.offices.size {
-    every b in 0..city.offices.size {
+  require city.is_settled(), city.can_agree()
+  claim every a in 0..city.party_count() {
+    every b in 0..city.party_count() {
       every sender in 0..city.offices.size {
-        if city.offices[a] is some(one) and city.offices[b] is some(other) {
-          one.ledger.entry(sender) == other.ledger.entry(sender)
-        }
-      }
-    }
-  }
-
-  prove every holder in 0..city.offices.size {
-    every announcement: Announcement {
-      if city.offices[holder] is some(office) and office.ledger.holds(announcement) {
-        every to in 0..city.offices.size { is_informed(city.offices[to], announcement) }
-      }
-    }
-  } by {
-    news_has_spread(city, holder, announcement)
-  }
-
-  prove every a in 0..city.offices.size {
-    every b in 0..city.offices.size {
-      every sender in 0..city.offices.size {
-        if city.offices[a] is some(one) and city.offices[b] is some(other) {
-          one.ledger.entry(sender) == other.ledger.entry(sender)
+        if city.ledger(a) is some(one) and city.ledger(b) is some(other) {
+          one.entry(sender) == other.entry(sender)
         }
       }
     }
   } by {
-    if city.offices[a] is some(one) and city.offices[b] is some(other) {
-      ledgers.entries_match(one.ledger, other.ledger, sender)
+    if city.ledger(a) is some(one) and city.ledger(b) is some(other) {
+      prove every announcement: Announcement {
+        one.is_informed(announcement) == other.is_informed(announcement)
+      } by {
+        party_informs_all(city, a, announcement)
+        party_informs_all(city, b, announcement)
+      }
+
+      ledgers.entries_match(one, other, sender)
     }
   }
 }
 
 spec fn City.lists_honest_batches(self) -> Bool {
-  every id in 0..@roles.size {
+  every id in 0..@party_count() {
     every sender in 0..@roles.size {
-      if @offices[id] is some(office) and @roles[sender] is :honest(batch) {
-        office.ledger.entry(sender) == :batch(batch)
+      if @ledger(id) is some(ledger) and @roles[sender] is :honest(batch) {
+        ledger.entry(sender) == :batch(batch)
       }
     }
   }
@@ -142,11 +327,36 @@ proof fn honest_batches_are_listed(city: City) {
   require city.is_settled(), city.round >= 1
   claim city.lists_honest_batches()
 
-  prove every id in 0..city.roles.size {
+  prove every id in 0..city.party_count() {
     every sender in 0..city.roles.size {
-      if city.offices[id] is some(office) and city.roles[sender] is :honest(batch) {
-        office.ledger.entry(sender) == :batch(batch)
+      if city.ledger(id) is some(ledger) and city.roles[sender] is :honest(batch) {
+        ledger.entry(sender) == :batch(batch)
       }
+    }
+  } by {
+    if city.ledger(id) is some(ledger) and city.roles[sender] is :honest(batch) {
+      prove city.registry.has(sender, Announcement { sender, batch })
+      prove ledger.is_informed(Announcement { sender, batch })
+      prove every other: Batch {
+        if ledger.holds(Announcement { sender, batch: other }) { other == batch }
+      }
+    }
+  }
+}
+
+// A party's entry follows from the chains that it accepted.
+proof fn entry_is_what_it_knew(city: City, id: Int, sender: OfficeId) {
+  claim if city.ledger(id) is some(ledger) {
+    is_due(
+      ledger.entry(sender),
+      sender,
+      said => knew(city.roles, city.events, id, said, city.round),
+    )
+  }
+
+  if city.ledger(id) is some(ledger) {
+    prove every said: Announcement {
+      ledger.holds(said) == knew(city.roles, city.events, id, said, city.round)
     }
   }
 }
@@ -156,66 +366,96 @@ spec fn names_honest_office(chain: Chain, roles: [Role]) -> Bool {
   any endorser in chain.endorsers { is_honest(roles, endorser) }
 }
 
-// Whether one of the moves sends this chain to this office.
-spec fn sends(moves: [Move], chain: Chain, to: OfficeId) -> Bool {
-  any move in moves { move.chain == chain and move.to.has(to) }
-}
-
-// Whether every office that's sent a move has heard it, if it's in time.
-spec fn City.has_heard(self, move: Move, plan: Plan) -> Bool {
-  if is_in_time(move, plan) {
-    every to in move.to {
-      to < @offices.size and is_informed(@offices[to], move.chain.announcement)
+// Whether one of the moves sends each chain in these packets, to that party and as late.
+spec fn are_from(packets: [Packet], moves: [Move]) -> Bool {
+  every packet in packets {
+    every chain in packet.chains.value {
+      any move in moves {
+        move.chain == chain and move.to.has(packet.to) and move.is_late == packet.is_late
+      }
     }
   }
 }
 
-// What holds between rounds of the plan: each move so far has been heard, and no office has
-// accepted a colluder's batch unless a move announced it in time.
+// Whether these packets carry the move to all of its addressees.
+spec fn is_sent(move: Move, packets: [Packet]) -> Bool {
+  every to in move.to {
+    any packet in packets {
+      packet.to == to and packet.chains.value.has(move.chain) and packet.is_late == move.is_late
+    }
+  }
+}
+
+// Whether the colluders' names in the chain are genuine.
+spec fn City.has_signed(self, chain: Chain) -> Bool {
+  every endorser in chain.endorsers {
+    if is_colluder(@roles, endorser) { @registry.has(endorser, chain.announcement) }
+  }
+}
+
+// Whether every party that's sent a move in time has heard it.
+spec fn City.has_heard(self, move: Move, plan: Plan) -> Bool {
+  every to in move.to {
+    if is_in_time_for(to, move, plan) { @has_informed(to, move.chain.announcement) }
+  }
+}
+
+proof fn move_is_heard(city: City, plan: Plan, move: Move, packets: [Packet]) {
+  require city.is_cast_for(plan), move.round == city.round, city.has_signed(move.chain)
+  require is_sent(move, packets), every packet in packets { city.has_taken_in(packet) }
+  claim city.has_heard(move, plan)
+}
+
+// Whatever the packets of this round's moves reveal, those moves announce in time.
+proof fn was_announced(
+  city: City,
+  plan: Plan,
+  moves: [Move],
+  packets: [Packet],
+  announcement: Announcement,
+) {
+  require city.is_cast_for(plan), city.round >= 1, are_from(packets, moves)
+  require every move in moves { plan.moves.has(move) and move.round == city.round }
+  claim if any packet in packets { city.reveals(packet, announcement) } {
+    is_announced(plan, announcement, city.round)
+  }
+}
+
+// What holds between rounds of the plan: each move so far has been heard, and nobody has accepted a
+// colluder's batch unless a move announced it in time.
 spec fn City.has_played(self, plan: Plan) -> Bool {
   every move in plan.moves {
     if move.round <= @round { @has_heard(move, plan) }
   }
-    and every event in @events {
-      if event.flaw is none and is_colluder(@roles, event.chain.announcement.sender) {
-        is_announced(plan, event.chain.announcement, @round)
+    and every announcement: Announcement {
+      if @is_known(announcement) and is_colluder(@roles, announcement.sender) {
+        is_announced(plan, announcement, @round)
       }
     }
 }
 
-// What one honest office has heard, every other has heard too.
-proof fn all_are_informed(city: City, from: OfficeId, announcement: Announcement) {
-  require city.is_settled(), city.round > colluder_count(city.roles), is_honest(city.roles, from)
-  require is_informed(city.offices[from], announcement)
-  claim every to in 0..city.offices.size { is_informed(city.offices[to], announcement) }
-
-  // If it holds this one, that has spread. If it holds two others, everyone has marked the sender.
-  news_has_spread(city, from, announcement)
-  if city.offices[from] is some(office)
-      and office.ledger.heard.get(announcement.sender) is some(:two(first, second)) {
-    news_has_spread(city, from, Announcement { ..announcement, batch: first })
-    news_has_spread(city, from, Announcement { ..announcement, batch: second })
-  }
-}
-
-// An office holds only those of a colluder's batches that were announced in time, and has heard of
+// A party holds only those of a colluder's batches that were announced in time, and has heard of
 // them all.
-proof fn colluder_gets_its_due(city: City, plan: Plan, id: OfficeId, sender: OfficeId) {
-  require city.is_settled(),
-    city.round > colluder_count(city.roles),
-    is_colluder(city.roles, sender)
-  require city.roles == plan.roles, city.has_played(plan), id < city.offices.size
-  claim if city.offices[id] is some(office) {
-    is_due(office.ledger.entry(sender), sender, said => is_announced(plan, said, city.round))
+proof fn colluder_gets_its_due(city: City, plan: Plan, id: Int, sender: OfficeId) {
+  require city.is_settled(), city.can_agree(), is_colluder(city.roles, sender)
+  require city.is_cast_for(plan), city.has_played(plan)
+  claim if city.ledger(id) is some(ledger) {
+    is_due(ledger.entry(sender), sender, said => is_announced(plan, said, city.round))
   }
 
-  prove every move in plan.moves {
-    if move.round <= city.round and is_in_time(move, plan) {
-      is_informed(city.offices[id], move.chain.announcement)
+  if city.ledger(id) is some(ledger) {
+    prove every move in plan.moves {
+      if move.round <= city.round and is_in_time(move, plan) {
+        ledger.is_informed(move.chain.announcement)
+      }
+    } by {
+      if move.to.first_where(to => is_in_time_for(to, move, plan)) is some(to) {
+        party_informs_all(city, to, move.chain.announcement)
+      }
     }
-  } by {
-    if move.to.first_where(to => is_honest(plan.roles, to)) is some(to) {
-      all_are_informed(city, to, move.chain.announcement)
+
+    prove every said: Announcement {
+      if ledger.holds(said) { city.is_known(said) }
     }
   }
 }

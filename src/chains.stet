@@ -22,6 +22,12 @@ pub spec fn Registry.is_empty(self) -> Bool {
   every office: OfficeId, announcement: Announcement { not @has(office, announcement) }
 }
 
+pub spec fn Registry.includes(self, earlier: Registry) -> Bool {
+  every office: OfficeId, announcement: Announcement {
+    if earlier.has(office, announcement) { @has(office, announcement) }
+  }
+}
+
 // Whether this is `earlier` with nothing removed, and nothing added but in `endorser`'s name.
 pub spec fn Registry.is_after(self, earlier: Registry, endorser: OfficeId) -> Bool {
   every office: OfficeId, announcement: Announcement {

@@ -1,6 +1,6 @@
 // The rules that an observer follows. It judges chains as an office does, but has no batch and
 // can't endorse, so it passes on what it accepts unchanged. It doesn't know who is honest.
-import ./chains { Chain, Registry }
+import ./chains { Announcement, Chain, Registry }
 import ./ledgers { Ledger, Response }
 
 pub type Observer {
@@ -8,12 +8,32 @@ pub type Observer {
   pub readonly to_pass_on: List<Chain>,  // These were accepted since it last passed things on.
 }
 
-pub fn Observer.new() -> Observer { Observer { ledger: Ledger.new(), to_pass_on: [] } }
+// Whether each batch that the observer holds has its sender's endorsement, and the offices would
+// accept in this round all that it has yet to pass on.
+pub spec fn Observer.is_sound(self, round: Int, registry: Registry) -> Bool {
+  every announcement: Announcement {
+    if @ledger.holds(announcement) { registry.has(announcement.sender, announcement) }
+  }
+    and every chain in @to_pass_on {
+      @ledger.holds(chain.announcement) and chain.is_valid(round, registry)
+    }
+}
+
+pub spec fn Observer.has_passed_on(self, announcement: Announcement) -> Bool {
+  @ledger.holds(announcement) and every chain in @to_pass_on { chain.announcement != announcement }
+}
+
+pub fn Observer.new() -> Observer {
+  claim result.to_pass_on.is_empty()
+  claim every announcement: Announcement { not result.ledger.is_informed(announcement) }
+
+  Observer { ledger: Ledger.new(), to_pass_on: [] }
+}
 
 // The round in which the offices would judge a chain that an observer accepted. A late one misses
 // its own round, so it needs one more endorser, or the offices would refuse what the observer
 // lists.
-pub fn passing_round(round: Size, is_late: Bool) -> Int {
+fn passing_round(round: Size, is_late: Bool) -> Int {
   if is_late { round + 1 } else { round }
 }
 
@@ -31,6 +51,10 @@ pub fn Observer.receive(
     result,
   )
   claim @to_pass_on == if result is :accepted { old @to_pass_on + [chain] } else { old @to_pass_on }
+  claim if (old self).is_sound(round, registry) { @is_sound(round, registry) }
+  claim every announcement: Announcement {
+    if @has_passed_on(announcement) { (old self).has_passed_on(announcement) }
+  }
 
   response = @ledger.judge(chain, passing_round(round, is_late), registry)
   if response is :accepted { @to_pass_on.push(chain) }

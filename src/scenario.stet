@@ -47,20 +47,26 @@ spec fn holds_file(source: [u8], file: ScenarioFile) -> Bool {
 // The offices, the observers, the rounds and the scripted moves are the file's, and nothing is
 // reordered. The rest of the moves are the tactics'.
 spec fn Scenario.matches(self, file: ScenarioFile) -> Bool {
-  @names.size == file.offices.size + file.observers.size
+  are_names_of(file, @names)
     and @plan.roles.size == file.offices.size
     and @plan.observer_count == file.observers.size
     and @plan.rounds == (file.rounds else file.offices.size)
     and @plan.moves.size >= file.moves.size
     and every id, office in file.offices {
-      @names[id] == office.name and match @plan.roles[id] {
+      match @plan.roles[id] {
         :honest(batch) => office.tactic is none and batch.value == office.comments
         :colluder => office.tactic is not none
       }
     }
-    and every at, name in file.observers { @names[file.offices.size + at] == name }
     and every at, written in file.moves { is_written_as(@plan.moves[at], written, @names) }
     and @plan.moves[file.moves.size..] == tactic_moves(file.offices, @plan.roles)
+}
+
+// Whether these are the offices' names and then the observers'.
+spec fn are_names_of(file: ScenarioFile, names: [Text]) -> Bool {
+  names.size == file.offices.size + file.observers.size
+    and every id, office in file.offices { names[id] == office.name }
+    and every at, name in file.observers { names[file.offices.size + at] == name }
 }
 
 spec fn is_written_as(move: Move, written: MoveSpec, names: [Text]) -> Bool {
@@ -89,7 +95,7 @@ spec fn ScenarioFile.is_playable(self) -> Bool {
     and every move in @moves {
       1 <= move.round <= rounds
         and @has_office(move.sender)
-        and every name in move.to { @has_office(name) or @observers.has(name) }
+        and every name in move.to { @has_office(name) or @has_observer(name) }
         and every name in move.endorsers { @has_office(name) }
     }
 }
@@ -102,6 +108,10 @@ spec fn ScenarioFile.has_distinct_names(self) -> Bool {
 
 spec fn ScenarioFile.has_office(self, name: Str) -> Bool {
   any office in @offices { office.name == name }
+}
+
+spec fn ScenarioFile.has_observer(self, name: Str) -> Bool {
+  any observer in @observers { observer == name }
 }
 
 pub fn parse(source: [u8]) -> Scenario {
@@ -140,6 +150,10 @@ fn resolve(file: ScenarioFile) -> Scenario {
 
   ids = number_parties(file)
   roles = file.offices.map(office => office.role())
+  prove every name: Text { is_office(name, ids, roles.size) == file.has_office(name) }
+  prove every name: Text {
+    ids.has(name) == (file.has_office(name) or file.has_observer(name))
+  }
 
   // Nobody knows how many offices collude, so the default is enough for all but one.
   rounds = file.rounds else roles.size
@@ -164,6 +178,8 @@ fn resolve(file: ScenarioFile) -> Scenario {
 }
 
 fn check_no_whispers(offices: [OfficeSpec]) {
+  claim succeeds == every office in offices { office.tactic is not some(:whisper | :late_whisper) }
+
   for office in offices {
     if office.tactic is some(tactic) and tactic.needs_observer() {
       fail Invalid { message: "{office.name} plays {tactic.name}, but there is no observer" }
@@ -204,33 +220,42 @@ spec fn is_index_of(ids: Map<Text, PartyId>, names: [Text]) -> Bool {
 fn number_parties(file: ScenarioFile) -> Map<Text, PartyId> {
   claim succeeds == file.has_distinct_names()
   claim if succeeds {
-    result.size == file.offices.size + file.observers.size
+    are_names_of(file, result.keys())
       and every id in 0..result.size { result.entry_list()[id].value == id }
-      and every id, office in file.offices { result.entry_list()[id].key == office.name }
-      and every at, name in file.observers {
-        result.entry_list()[file.offices.size + at].key == name
-      }
+  }
+
+  names = file.offices.map(office => Text(office.name)) + file.observers.map(name => Text(name))
+  prove are_names_of(file, names)
+  prove names.all_distinct(name => name) == file.has_distinct_names()
+  number_names(names, file.offices.size)
+}
+
+fn number_names(names: [Text], office_count: Size) -> Map<Text, PartyId> {
+  claim succeeds == names.all_distinct(name => name)
+  claim if succeeds {
+    result.size == names.size and every id, name in names {
+      result.entry_list()[id].key == name and result.entry_list()[id].value == id
+    }
   }
 
   var ids = Map<Text, PartyId>()
-  for id, office in file.offices {
-    if ids.has(office.name) {
-      fail Invalid { message: "two offices are named {office.name}" }
+  for id, name in names {
+    if ids.get(name) is some(earlier) {
+      fail Invalid {
+        message: "{namesakes(earlier < office_count, id < office_count)} are named {name}",
+      }
     }
 
-    ids[office.name] = id
-  }
-
-  for at, name in file.observers {
-    if ids.get(name) is some(id) {
-      both = if id < file.offices.size { "an office and an observer" } else { "two observers" }
-      fail Invalid { message: "{both} are named {name}" }
-    }
-
-    ids[name] = file.offices.size + at
+    ids[name] = id
   }
 
   ids
+}
+
+table namesakes(is_first_an_office: Bool, is_second_an_office: Bool) -> Str {
+  true  | true  => "two offices"
+  false | false => "two observers"
+  _     | _     => "an office and an observer"
 }
 
 fn OfficeSpec.role(self) -> Role {

@@ -3,7 +3,7 @@
 part agreement, evidence
 
 import ./chains { Announcement, Batch, Chain, Flaw, OfficeId, Registry }
-import ./ledgers { Entry, Response }
+import ./ledgers { Entry, Ledger, Response }
 import ./network { Network }
 import ./observers { Observer }
 import ./offices { Office }
@@ -65,15 +65,22 @@ type City {
     if @offices[id] is some(office) { office.is_sound(@registry) }
   }
 
-  // The events are a true and whole record of what each office has accepted, and when.
-  claim every event in @events {
-    1 <= event.round <= @round and is_honest(@roles, event.party)
-  }
+  // The offices would accept in this round all that an observer has yet to pass on.
+  claim every observer in @observers { observer.is_sound(@round, @registry) }
+
+  // The events are a true and whole record of what each party has accepted, and when.
+  claim every event in @events { 1 <= event.round <= @round and @keeps_list(event.party) }
   claim every id in 0..@offices.size {
     every announcement: Announcement {
       if @offices[id] is some(office) {
         office.ledger.holds(announcement) == knew(@roles, @events, id, announcement, @round)
       }
+    }
+  }
+  claim every at in 0..@observers.size {
+    every announcement: Announcement {
+      @observers[at].ledger.holds(announcement)
+        == knew(@roles, @events, @roles.size + at, announcement, @round)
     }
   }
   claim every id in 0..@roles.size {
@@ -159,14 +166,14 @@ pub fn run(plan: Plan, edit network: Network) -> Outcome {
 
   var city = City.new(plan.roles, plan.observer_count)
   while city.round < plan.rounds {
-    invariant city.roles == plan.roles and city.is_settled() and city.round <= plan.rounds
+    invariant city.is_cast_for(plan) and city.is_settled() and city.round <= plan.rounds
     invariant city.has_played(plan)
 
     city.play_round(plan, edit network)
   }
 
   lists = city.closing_lists()
-  prove if plan.rounds > colluder_count(plan.roles) {
+  prove if plan.can_agree() {
     every one in 0..lists.size {
       every other in 0..lists.size {
         lists[one] is none or lists[other] is none or lists[one] == lists[other]
@@ -178,11 +185,19 @@ pub fn run(plan: Plan, edit network: Network) -> Outcome {
 
   prove if plan.rounds >= 1 { city.lists_honest_batches() } by { honest_batches_are_listed(city) }
 
-  prove every id in 0..plan.roles.size {
+  prove every id in 0..lists.size {
     every sender in 0..plan.roles.size {
-      if plan.rounds > colluder_count(plan.roles)
-          and lists[id] is some(list)
-          and plan.roles[sender] is :colluder {
+      if lists[id] is some(list) {
+        is_due(list[sender], sender, said => knew(plan.roles, city.events, id, said, plan.rounds))
+      }
+    }
+  } by {
+    entry_is_what_it_knew(city, id, sender)
+  }
+
+  prove every id in 0..lists.size {
+    every sender in 0..plan.roles.size {
+      if plan.can_agree() and lists[id] is some(list) and plan.roles[sender] is :colluder {
         is_due(list[sender], sender, said => is_announced(plan, said, plan.rounds))
       }
     }
@@ -195,7 +210,7 @@ pub fn run(plan: Plan, edit network: Network) -> Outcome {
 
 fn City.new(roles: [Role], observer_count: Size) -> City {
   claim result.roles == roles and result.round == 0 and result.is_settled()
-  claim result.events.is_empty()
+  claim result.observers.size == observer_count and result.events.is_empty()
 
   registry = Registry.new()
   var seats = List<Office?>()
@@ -207,93 +222,167 @@ fn City.new(roles: [Role], observer_count: Size) -> City {
   City { roles, offices: seats, observers, registry, round: 0 }
 }
 
+// The three stages of a round are the relays and moves, what the observers pass on, and the late
+// moves. Each stage's packets all arrive before the next begins.
 fn City.play_round(edit self, plan: Plan, edit network: Network) {
-  proved require @is_settled()
-  claim @is_settled() and @follows(old self) and @round == old @round + 1
-  claim if (old self).has_played(plan) { @has_played(plan) }
+  proved require @is_cast_for(plan), @is_settled(), @has_played(plan)
+  claim @is_cast_for(plan) and @is_settled() and @has_played(plan) and @round == old @round + 1
 
   round = @round + 1
-  from_colluders = @collude(plan.moves.filter(move => move.round == round))
+  moves = plan.moves.filter(move => move.round == round)
+  on_time = @collude(moves, is_late: false)
+  late = @collude(moves, is_late: true)
+
+  spec before = self
+  @relay(on_time, edit network)
+  spec relayed = self
+  if not @observers.is_empty() { @pass_on(edit network) }
+  if not late.is_empty() { @exchange(late, edit network) }
+
+  prove @follows(relayed) and @follows(before)
+  prove every packet in on_time { @has_taken_in(packet) }
+  prove every move in moves { @has_heard(move, plan) } by {
+    move_is_heard(self, plan, move, if move.is_late { late } else { on_time })
+  }
+
+  prove every announcement: Announcement {
+    if @is_known(announcement) and not before.is_known(announcement) {
+      is_announced(plan, announcement, @round)
+    }
+  } by {
+    if relayed.is_known(announcement) {
+      was_announced(relayed, plan, moves, on_time, announcement)
+    } else {
+      was_announced(self, plan, moves, late, announcement)
+    }
+  }
+}
+
+// Starts a round, in which the honest offices' relays travel along with the colluders' packets.
+fn City.relay(edit self, from_colluders: [Packet], edit network: Network) {
+  proved require @is_settled()
+  claim @relays_have_arrived() and @passed_chains_have_arrived()
+  claim @follows(old self) and @round == old @round + 1
+  claim every packet in from_colluders { @has_taken_in(packet) }
+  claim @has_learned_only_from(from_colluders, old self)
+  claim @registry.includes(old @registry)
+
   relays = @start_round()
-  packets = address(relays, 0, @offices.size + @observers.size)
-    + from_colluders.filter(packet => not packet.is_late)
+  packets = address(relays, 0, @offices.size + @observers.size) + from_colluders
   @exchange(packets, edit network)
-  @pass_on(edit network)
-  @exchange(from_colluders.filter(packet => packet.is_late), edit network)
 
   prove every from in 0..@roles.size {
-    every to in 0..@roles.size {
+    every to in 0..@party_count() {
       if to != from and relays[from].size > 0 { @has_taken_in(Packet { to, chains: relays[from] }) }
     }
+  }
+
+  prove every from in 0..@roles.size {
+    every announcement: Announcement {
+      if @roles[from] is :honest(_) and @registry.has(from, announcement) {
+        @all_are_informed(announcement)
+      }
+    }
+  } by {
+    relay_has_arrived(old self, self, from, relays[from], announcement)
   }
 }
 
 // Each observer sends every office what it has accepted.
 fn City.pass_on(edit self, edit network: Network) {
+  proved require @round >= 1, @passed_chains_have_arrived()
+  claim @passed_chains_have_arrived()
+    and every observer in @observers { observer.to_pass_on.is_empty() }
+  claim @follows(old self) and @round == old @round and identical(@registry, old @registry)
+  claim @has_learned_only_from([], old self)
+
+  passed = @collect_passed()
+  @exchange(address(passed, @offices.size, @offices.size), edit network)
+
+  prove every at in 0..@observers.size {
+    every to in 0..@roles.size {
+      if passed[at].size > 0 { @has_taken_in(Packet { to, chains: passed[at] }) }
+    }
+  }
+}
+
+// Returns the chains that each observer passes on.
+fn City.collect_passed(edit self) -> List<Frozen<List<Chain>>> {
+  claim identical(self, City { ..old self, observers: @observers })
+  claim result.size == @observers.size and @observers.size == (old @observers).size
+  claim every at in 0..@observers.size {
+    result[at].value == (old @observers)[at].to_pass_on
+      and @observers[at].to_pass_on.is_empty()
+      and identical(@observers[at].ledger, (old @observers)[at].ledger)
+  }
+
   var passed = List<Frozen<List<Chain>>>()
   for edit observer in @observers { passed.push(Frozen.of(observer.pass_on())) }
-  @exchange(address(passed, @offices.size, @offices.size), edit network)
+  passed
 }
 
 fn City.exchange(edit self, packets: [Packet], edit network: Network) {
   proved require @round >= 1
   claim every packet in packets { @has_taken_in(packet) }
-  claim every event in @events {
-    (old @events).has(event)
-      or (event.round == @round and any packet in packets {
-        packet.to == event.party and packet.chains.value.has(event.chain)
-      })
+  claim @has_recorded_only(packets, old self) and @has_only_received(old self)
+  claim @has_learned_only_from(packets, old self)
+  claim if every packet in packets { packet.to < @roles.size } {
+    identical(@observers, old @observers)
   }
 
-  claim @follows(old self) and @round == old @round and identical(@registry, old @registry)
+  claim if (old self).can_wait_a_round() and every packet in packets { packet.is_late } {
+    @can_wait_a_round()
+  }
 
   arrivals = network.carry(packets.size)
   for at, number in arrivals {
     invariant every done in 0..at { @has_taken_in(packets[arrivals[done]]) }
+    invariant @has_recorded_only(packets, old self) and @has_only_received(old self)
 
     @deliver(packets[number])
   }
 }
 
-// Endorses the chains in the colluders' names, and returns the packets that carry them.
-fn City.collude(edit self, moves: [Move]) -> List<Packet> {
+// Endorses the chains in the colluders' names, and returns the packets that carry them. It takes
+// just the moves that are late, or just those that aren't.
+fn City.collude(edit self, moves: [Move], is_late: Bool) -> List<Packet> {
   proved require @is_settled()
-  claim @is_settled() and @roles == old @roles and @round == old @round
-  claim @events == old @events and identical(@offices, old @offices)
+  claim @is_settled() and identical(self, City { ..old self, registry: @registry })
+  claim @registry.includes(old @registry)
 
   // The moves are sent as they're written, and the colluders' names in them are genuine.
-  claim every packet in result {
-    every chain in packet.chains.value { sends(moves, chain, packet.to) }
-  }
-
+  claim are_from(result, moves) and every packet in result { packet.is_late == is_late }
   claim every move in moves {
-    every to in move.to {
-      any packet in result { packet.to == to and packet.chains.value.has(move.chain) }
-    }
-  }
-
-  claim every move in moves {
-    every endorser in move.chain.endorsers {
-      if is_colluder(@roles, endorser) { @registry.has(endorser, move.chain.announcement) }
-    }
+    if move.is_late == is_late { is_sent(move, result) and @has_signed(move.chain) }
   }
 
   var packets = List<Packet>()
-  for move in moves {
-    for endorser in move.chain.endorsers { @endorse_if_colluder(endorser, move.chain.announcement) }
+  for at, move in moves {
+    invariant every done in 0..at {
+      if moves[done].is_late == is_late { @has_signed(moves[done].chain) }
+    }
 
+    if move.is_late != is_late { continue }
+    @sign(move.chain)
     chains = Frozen<List<Chain>>.of([move.chain])
-    for to in move.to { packets.push(Packet { to, chains, is_late: move.is_late }) }
+    for to in move.to { packets.push(Packet { to, chains, is_late }) }
   }
 
   packets
 }
 
+fn City.sign(edit self, chain: Chain) {
+  proved require @is_settled()
+  claim @is_settled() and identical(self, City { ..old self, registry: @registry })
+  claim @has_signed(chain) and @registry.includes(old @registry)
+
+  for endorser in chain.endorsers { @endorse_if_colluder(endorser, chain.announcement) }
+}
+
 // The colluders hold their own keys and no others, so any other name stays a forgery.
 fn City.endorse_if_colluder(edit self, endorser: OfficeId, announcement: Announcement) {
   proved require @is_settled()
-  claim @is_settled() and @roles == old @roles and @round == old @round
-  claim @events == old @events and identical(@offices, old @offices)
+  claim @is_settled() and identical(self, City { ..old self, registry: @registry })
   claim @registry.is_after(old @registry, endorser)
   claim if is_colluder(@roles, endorser) { @registry.has(endorser, announcement) }
 
@@ -302,6 +391,7 @@ fn City.endorse_if_colluder(edit self, endorser: OfficeId, announcement: Announc
 
 // Returns the chains that each office relays in the new round.
 fn City.start_round(edit self) -> List<Frozen<List<Chain>>> {
+  proved require @can_wait_a_round()
   claim @follows(old self) and @round == old @round + 1 and result.size == @roles.size
   claim every id in 0..@roles.size {
     has_relayed(id, result[id].value, @round, old @registry, @registry)
@@ -311,10 +401,8 @@ fn City.start_round(edit self) -> List<Frozen<List<Chain>>> {
     every chain in chains.value { names_honest_office(chain, @roles) }
   }
 
-  claim @events == old @events
-  claim every id: OfficeId, announcement: Announcement {
-    if (old @registry).has(id, announcement) { @registry.has(id, announcement) }
-  }
+  claim @events == old @events and identical(@observers, old @observers)
+  claim @registry.includes(old @registry)
 
   @round += 1
   var relays = List<Frozen<List<Chain>>>()
@@ -384,26 +472,36 @@ fn address(outgoing: [Frozen<List<Chain>>], first: PartyId, audience: Size) -> L
 fn City.deliver(edit self, packet: Packet) {
   proved require @round >= 1
   claim @has_taken_in(packet)
-  claim every event in @events {
-    (old @events).has(event)
-      or (event.round == @round
-        and packet.to == event.party
-        and packet.chains.value.has(event.chain))
-  }
+  claim @has_recorded_only([packet], old self) and @has_only_received(old self)
+  claim if packet.to < @roles.size { identical(@observers, old @observers) }
+  claim if (old self).can_wait_a_round() and packet.is_late { @can_wait_a_round() }
 
-  claim @follows(old self) and @round == old @round and identical(@registry, old @registry)
+  if packet.to < @offices.size { @deliver_to_office(packet) } else { @deliver_to_observer(packet) }
+}
 
-  if packet.to >= @offices.size {
-    edit observer = @observers[packet.to - @offices.size]
-    for chain in packet.chains.value {
-      response = observer.receive(chain, @round, packet.is_late, @registry)
-      record(edit @events, @round, packet.to, chain, response)
-    }
-  } else if edit @offices[packet.to] is some(office) {
+fn City.deliver_to_office(edit self, packet: Packet) {
+  proved require @round >= 1, packet.to < @offices.size
+  claim @has_taken_in(packet) and identical(@observers, old @observers)
+  claim @has_recorded_only([packet], old self) and @has_only_received(old self)
+
+  if edit @offices[packet.to] is some(office) {
     for chain in packet.chains.value {
       response = office.receive(chain, @registry)
       record(edit @events, @round, packet.to, chain, response)
     }
+  }
+}
+
+fn City.deliver_to_observer(edit self, packet: Packet) {
+  proved require @round >= 1, packet.to >= @offices.size
+  claim @has_taken_in(packet)
+  claim @has_recorded_only([packet], old self) and @has_only_received(old self)
+  claim if (old self).can_wait_a_round() and packet.is_late { @can_wait_a_round() }
+
+  edit observer = @observers[packet.to - @offices.size]
+  for chain in packet.chains.value {
+    response = observer.receive(chain, @round, packet.is_late, @registry)
+    record(edit @events, @round, packet.to, chain, response)
   }
 }
 
@@ -416,11 +514,11 @@ fn record(edit events: List<Event>, round: Size, party: PartyId, chain: Chain, r
 }
 
 fn City.closing_lists(self) -> List<ClosingList?> {
-  claim result.size == @offices.size and every id in 0..@offices.size {
-    if @offices[id] is some(office) {
+  claim result.size == @party_count() and every id in 0..result.size {
+    if @ledger(id) is some(ledger) {
       result[id] is some(list)
         and list.size == @offices.size
-        and every sender in 0..list.size { list[sender] == office.ledger.entry(sender) }
+        and every sender in 0..list.size { list[sender] == ledger.entry(sender) }
     } else {
       result[id] is none
     }

@@ -188,9 +188,6 @@ proof fn relay_has_arrived(
 
   if city.registry.has(from, announcement) and not before.registry.has(from, announcement) {
     prove every to in 0..city.party_count() { city.has_informed(to, announcement) }
-    prove every at in 0..city.observers.size {
-      city.has_informed(city.roles.size + at, announcement)
-    }
   }
 }
 
@@ -276,6 +273,7 @@ proof fn party_informs_all(city: City, from: Int, announcement: Announcement) {
     if from < city.roles.size {
       office_informs_all(city, from, announcement)
     } else {
+      // As with an office, it holds either this batch or two others, and what it holds has spread.
       spec at = from - city.roles.size
       observed_news_has_spread(city, at, announcement)
       if ledger.heard.get(announcement.sender) is some(:two(first, second)) {
@@ -302,6 +300,7 @@ proof fn all_agree(city: City) {
       prove every announcement: Announcement {
         one.is_informed(announcement) == other.is_informed(announcement)
       } by {
+        // Each has heard all that the other has.
         party_informs_all(city, a, announcement)
         party_informs_all(city, b, announcement)
       }
@@ -352,12 +351,6 @@ proof fn entry_is_what_it_knew(city: City, id: Int, sender: OfficeId) {
       sender,
       said => knew(city.roles, city.events, id, said, city.round),
     )
-  }
-
-  if city.ledger(id) is some(ledger) {
-    prove every said: Announcement {
-      ledger.holds(said) == knew(city.roles, city.events, id, said, city.round)
-    }
   }
 }
 

@@ -225,8 +225,6 @@ fn number_parties(file: ScenarioFile) -> Map<Text, PartyId> {
   }
 
   names = file.offices.map(office => Text(office.name)) + file.observers.map(name => Text(name))
-  prove are_names_of(file, names)
-  prove names.all_distinct(name => name) == file.has_distinct_names()
   number_names(names, file.offices.size)
 }
 

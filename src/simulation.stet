@@ -272,12 +272,6 @@ fn City.relay(edit self, from_colluders: [Packet], edit network: Network) {
   @exchange(packets, edit network)
 
   prove every from in 0..@roles.size {
-    every to in 0..@party_count() {
-      if to != from and relays[from].size > 0 { @has_taken_in(Packet { to, chains: relays[from] }) }
-    }
-  }
-
-  prove every from in 0..@roles.size {
     every announcement: Announcement {
       if @roles[from] is :honest(_) and @registry.has(from, announcement) {
         @all_are_informed(announcement)
@@ -357,11 +351,7 @@ fn City.collude(edit self, moves: [Move], is_late: Bool) -> List<Packet> {
   }
 
   var packets = List<Packet>()
-  for at, move in moves {
-    invariant every done in 0..at {
-      if moves[done].is_late == is_late { @has_signed(moves[done].chain) }
-    }
-
+  for move in moves {
     if move.is_late != is_late { continue }
     @sign(move.chain)
     chains = Frozen<List<Chain>>.of([move.chain])

@@ -371,3 +371,48 @@ test "one party's trace and list are just as they are in the whole output" with 
     expect run_command("{command} --list {name}", input: late_city).stdout == "{trace}\n{own}\n"
   })
 }
+
+// The program printed this before it had observers. A stage that drew on the seed with no packets
+// to carry would change the order or the counts.
+test "a lossy run with no observer or late move prints what it always has" with scenarios {
+  source = """
+    \{
+      "offices": [
+        \{"name": "a"},
+        \{"name": "b", "tactic": "two_faced"},
+        \{"name": "c"},
+        \{"name": "d", "tactic": "frame", "comments": ["x"]}
+      ]
+    }
+    """
+  stdout = """
+    4 offices, 2 colluders, 4 rounds
+    round 1: a accepts 0 comments from c [c]
+    round 1: c accepts 0 comments from a [a]
+    round 1: a refuses 1 comment from c [c > d > b]: it has a forged endorsement
+    round 1: c accepts 1 comment from b [b]
+    round 1: c refuses 1 comment from c [c > d > b]: it has a forged endorsement
+    round 1: a accepts 0 comments from b [b]
+    round 2: c accepts 0 comments from b [b > a]
+    round 2: a accepts 1 comment from b [b > c]
+
+    Closing list of a
+      a: 0 comments
+      b: FAULTY, announced two batches
+      c: 0 comments
+      d: silent, no batch in time
+
+    Closing list of c
+      a: 0 comments
+      b: FAULTY, announced two batches
+      c: 0 comments
+      d: silent, no batch in time
+
+    Network: 22 packets, 32 retries, 4 duplicates
+
+    """
+  with_tool(() => {
+    expect run_command("- --trace --loss 60 --tries 3 --seed 7", input: source)
+      == CommandResult { stdout }
+  })
+}

@@ -1,5 +1,6 @@
 #!/usr/bin/env python3
 # Runs 300 offices, 280 of them colluding, through the built program, and checks every list.
+# It does so without observers, and then with them.
 import json
 import os
 import subprocess
@@ -17,26 +18,46 @@ TACTICS = [
     ("too_late", SILENT),
     ("frame", SILENT),
 ]
+WHISPERS = [("whisper", None), ("late_whisper", SILENT)]
 
-offices, entries = [], []
-for number in range(OFFICES):
-    comments = [f"comment {i} of office {number}" for i in range(20)]
-    office = {"name": f"office{number}", "comments": comments}
-    verdict = None
-    if number < COLLUDERS:
-        office["tactic"], verdict = TACTICS[number % len(TACTICS)]
-    offices.append(office)
-    entries.append(f"  office{number}: {verdict or '20 comments'}")
-    if verdict is None:
-        entries += [f'    "{comment}"' for comment in comments]
 
-scenario = json.dumps({"offices": offices, "rounds": COLLUDERS + 1})
-command = [os.environ["PROGRAM"], "-", "--loss", "60"]
-output = subprocess.run(command, input=scenario, stdout=subprocess.PIPE, text=True, check=True)
+def run(scenario, *options):
+    command = [os.environ["PROGRAM"], "-", "--loss", "60", *options]
+    source = json.dumps(scenario)
+    return subprocess.run(command, input=source, stdout=subprocess.PIPE, text=True, check=True).stdout
 
-heading, *lists, traffic = output.stdout.split("\n\n")
-assert heading == "300 offices, 280 colluders, 281 rounds", heading
-assert traffic.startswith("Network: "), traffic
-assert len(lists) == OFFICES - COLLUDERS, len(lists)
-for number, text in enumerate(lists, start=COLLUDERS):
-    assert text.split("\n") == [f"Closing list of office{number}"] + entries, f"office{number}"
+
+def check(tactics, observers, expected_heading):
+    offices, entries = [], []
+    for number in range(OFFICES):
+        comments = [f"comment {i} of office {number}" for i in range(20)]
+        office = {"name": f"office{number}", "comments": comments}
+        verdict = None
+        if number < COLLUDERS:
+            office["tactic"], verdict = tactics[number % len(tactics)]
+        offices.append(office)
+        entries.append(f"  office{number}: {verdict or '20 comments'}")
+        if verdict is None:
+            entries += [f'    "{comment}"' for comment in comments]
+
+    scenario = {"offices": offices, "observers": observers, "rounds": COLLUDERS + 1}
+    heading, *lists, traffic = run(scenario).split("\n\n")
+    assert heading == expected_heading, heading
+    assert traffic.startswith("Network: "), traffic
+
+    owners = [f"office{number}" for number in range(COLLUDERS, OFFICES)]
+    owners += [f"{name} (observer)" for name in observers]
+    assert len(lists) == len(owners), len(lists)
+    for owner, text in zip(owners, lists):
+        assert text.split("\n") == [f"Closing list of {owner}"] + entries, owner
+
+    last = (observers or owners)[-1]
+    assert run(scenario, "--list", last) == lists[-1] + "\n", last
+
+
+check(TACTICS, [], "300 offices, 280 colluders, 281 rounds")
+check(
+    TACTICS + WHISPERS,
+    [f"observer{number}" for number in range(30)],
+    "300 offices, 280 colluders, 281 rounds, 30 observers",
+)

@@ -1,14 +1,16 @@
 # Endorsed submission lists
 
-A city collects public comments through several offices, and needs one closing list even if most of them are dishonest. Using Dolev-Strong broadcast, each office announces its batch, and the others endorse it and pass it on for a fixed number of rounds. This program simulates the honest offices, the colluders and a lossy network, and prints every honest office's list.
+A city collects public comments through several offices, and needs one closing list even if most of them are dishonest. Using Dolev-Strong broadcast, each office announces its batch, and the others endorse it and pass it on for a fixed number of rounds. This program simulates the honest offices, the colluders and a lossy network, and prints every honest office's list. An observer, such as the city's clerk, can follow the rounds and reach the same list without trusting any office.
 
 Build it with `stet build`, and then:
 
     tmp/main examples/city.json
     tmp/main examples/city.json --trace --loss 60 --tries 3 --seed 7
+    tmp/main examples/city.json --list clerk
 
-Three of that example's five offices collude. Both honest offices finish with this list:
+Three of that example's five offices collude. Both honest offices and the clerk finish with the same entries, and the last command prints just the clerk's:
 
+    Closing list of clerk (observer)
       library: 2 comments
         "More benches in the park"
         "Later buses"
@@ -19,7 +21,7 @@ Three of that example's five offices collude. Both honest offices finish with th
         "A new tram line"
       depot: silent, no batch in time
 
-`--trace` also prints each chain that an honest office accepts or refuses. `--loss` is the percent of packets and acknowledgments that are lost (20 by default), `--tries` is how often a packet can be sent in a round (4), and `--seed` chooses the losses and the order of arrival (1). The exit code is 2 for a bad option or scenario, 3 if the output couldn't be written, and 141 if its reader stopped early, as `head` does.
+`--trace` also prints each chain that an honest office or an observer accepts or refuses. `--list NAME` prints only that observer's or honest office's list, after its own lines of any trace, and refuses a colluder's name or an unknown one. `--loss` is the percent of packets and acknowledgments that are lost (20 by default), `--tries` is how often a packet can be sent in a round (4), and `--seed` chooses the losses and the order of arrival (1). The exit code is 2 for a bad option or scenario, 3 if the output couldn't be written, and 141 if its reader stopped early, as `head` does.
 
 ## Scenarios
 A scenario is a JSON file, or `-` for standard input. Each of its `offices` has a `name` and its `comments`. `rounds` has to be more than the number of colluders, and is the number of offices if it's left out. An office with a `tactic` is a colluder:
@@ -33,6 +35,8 @@ A scenario is a JSON file, or `-` for standard input. Each of its `offices` has 
 | `double_cross` | Announces its batch, and reveals a second at the last moment | faulty |
 | `too_late` | Reveals its batch a round after that, and pads the chain with repeated and forged names | silent |
 | `frame` | Announces its batch in an honest office's name | silent |
+| `whisper` | Gathers every colluder's endorsement, and tells only the first observer, in the last round in which that counts | its batch |
+| `late_whisper` | Makes the same move late | silent |
 
 For any other attack, list the colluders' `moves`. A move can name any endorsers, but an honest office's name is a forgery unless that office has endorsed the same batch from the same sender.
 
@@ -44,39 +48,47 @@ For any other attack, list the colluders' `moves`. A move can name any endorsers
       ]
     }' | tmp/main - --trace
 
-Every office relays every batch to every other, so the time grows with the cube of the number of offices, times the size of a batch. 500 offices with one comment each, or 100 with 1,000 each, take a few seconds, and twice as many offices take 20 to 40 seconds. A packet that arrives again is read again, so a high `--loss` with many `--tries` is slower still. Memory grows with the cube too if many colluders reveal their batches at the last moment: about 300 MB for 500 offices, and 2.4 GB for 1,000.
+### Observers
+A scenario may have `"observers": ["clerk", "press"]`, and needs one for `whisper` or `late_whisper`. An observer is honest and doesn't know who colludes. It has no batch and no entry, and can't endorse, so a move can name it only in `to`. Honest offices send it all that they send each other, and it judges chains by their rules. Before the round ends, it passes what it accepted to every office, unchanged. So a batch that reaches only an observer in time counts for everyone. The observers' lists are printed after the offices'.
+
+A move with `"late": true` arrives at the very end of its round, after the observers have passed things on. An office judges it as usual. An observer can only pass it on in the next round, so it needs one more endorser than the round's number.
+
+### Time and memory
+Rounds, tries, offices and observers have no upper limit, and every round and try is played even if nothing happens in it. Every office relays every batch to every other, so the time grows with the cube of the number of offices, times the size of a batch. 500 offices with one comment each, or 100 with 1,000 each, take a few seconds, and twice as many offices take 20 to 40 seconds. An observer costs about twice as much as an office: 500 of each take 10 seconds. A packet that arrives again is read again, so a high `--loss` with many `--tries` is slower still. Memory grows with the cube too if many colluders reveal their batches at the last moment: about 300 MB for 500 offices, and 2.4 GB for 1,000.
 
 ## What's proved
-**From the file to the output.** Whenever the command runs a scenario and exits with 0, it has printed a list for each honest office in the file that it read, and for no other. For any number of offices, any moves by the colluders, and any seed, loss and number of tries:
-- The lists are identical.
+**From the file to the output.** Whenever the command runs a scenario and exits with 0, it has printed a list for each honest office and each observer in the file that it read, and for nobody else. With `--list`, it has printed just the named one's. For any number of offices and observers, any moves by the colluders, and any seed, loss and number of tries:
+- The lists have the same entries, one for each office.
 - Every list has every honest office's batch under that office's name, with the file's comments in the file's order. So an honest office is never marked as having sent two.
-- A colluder is listed as faulty if the moves announce two of its batches in time, with its batch if they announce just one, and otherwise as silent. A move is in time if it goes to an honest office with at least as many names as the round's number, starting with the sender, all of them colluders' and none repeated. The same comments in another order are another batch.
+- A colluder is listed as faulty if the moves announce two of its batches in time, with its batch if they announce just one, and otherwise as silent. A move is in time if it goes to an honest office or an observer with at least as many names as the round's number, starting with the sender, all of them colluders' and none repeated. A late move needs one more name to be in time for an observer. The same comments in another order are another batch.
 - Each comment is printed in quotes on a line of its own, with no ASCII control character.
 
 **Reading a scenario.**
-- The offices, their comments, the rounds and the scripted moves are the file's. The only other moves are the tactics', each played with its own office's comments. Which moves a tactic makes is only tested.
-- A file with the right fields and printable names is refused exactly when two offices share a name, none is honest, there are no more rounds than colluders, there are moves but no colluder, or a move names an unknown office or a round that isn't played.
+- The offices, their comments, the observers, the rounds and the scripted moves are the file's. The only other moves are the tactics', each played with its own office's comments. Which moves a tactic makes is only tested.
+- A file with the right fields and printable names is refused exactly when two offices or observers share a name, no office is honest, there are no more rounds than colluders, there are moves but no colluder, there's a `whisper` or `late_whisper` but no observer, or a move has an unknown name, an observer as its sender or an endorser, or a round that isn't played.
 
 **In every run.**
-- Every batch that an office lists for another sender, and each of a faulty sender's two, came by a chain that the office accepted. An office that accepts two different batches from a sender lists it as faulty.
-- Every accepted chain has at least as many distinct endorsers as the number of its round, starting with the sender. Each honest endorser had announced that batch itself, or accepted it from that sender in an earlier round.
-- An office accepts any such chain that's news to it, if the endorsements are genuine.
+- Every batch that an office or observer lists for another sender, and each of a faulty sender's two, came by a chain that it accepted. One that accepts two different batches from a sender lists it as faulty.
+- Every accepted chain has at least as many distinct endorsers as the number of its round, starting with the sender, and all of them are offices. Each honest endorser had announced that batch itself, or accepted it from that sender in an earlier round.
+- An office accepts any such chain that's news to it, if the endorsements are genuine. So does an observer, except that a late chain needs one more endorser.
 - The simulated network delivers every packet within its round.
 
 **Where the proofs stop.** They're about runs that finish: they don't rule out a crash, or say how long a run takes. They're about this simulator, in which a registry stands in for signatures and the network never loses a packet's last try. They assume the claims of Stet's own library, such as its JSON reader's. No rule rests on a check at run time. Names are printed as they're written, so a colluder with a name that looks like an honest office's can make that office seem faulty.
 
 ## What's only tested
-- Which moves each tactic makes, and what the honest offices see of them, round by round. So the table of tactics above is tested, and not proved.
-- That the command opens the file that it's given, and exits with 0 if it's a good one. The same goes for its options and their defaults, its other exit codes and its messages.
+- Which moves each tactic makes, and what the honest offices and observers see of them, round by round. So the table of tactics above is tested, and not proved.
+- That the command opens the file that it's given, and exits with 0 if it's a good one. The same goes for its options and their defaults, its other exit codes and its messages, and for `--list` not refusing a good name.
 - Which names count as printable, and that unknown fields are refused.
-- The heading, the trace and the network's counts. With `--trace`, the proof only says that the lists and the counts come last.
+- The heading, the trace and the network's counts. With `--trace`, the proof only says that the lists and the counts come last, or the one list with `--list`.
+- The order of a round's stages, and that an observer sends each office one packet in a round.
+- That a scenario with no observer or late move prints what it did before there were any.
 - That different comments print as different text, and that unsafe characters beyond ASCII never reach the output. Two comments can still look alike, since invisible characters such as a zero-width space aren't escaped.
 - That the network really loses, repeats and reorders packets, at the given rate and within the limit on tries.
 - That a long chain takes little more memory each time that it arrives.
 
-Generated files of up to nine offices also go through the whole command, and are compared with a model of the textbook protocol.
+Generated files of up to nine offices and two observers also go through the whole command, and are compared with a model of the textbook protocol.
 
 ## The code
-In src/, chains.stet has endorsements and the rule for a valid chain, and offices.stet has the rules that one office follows. simulation.stet plays the rounds over network.stet. The other files read scenarios, expand tactics and print.
+In src/, chains.stet has endorsements and the rule for a valid chain, and ledgers.stet has the rule for accepting one. offices.stet and observers.stet have the rest of the rules that one office or observer follows. simulation.stet plays the rounds over network.stet. The other files read scenarios, expand tactics and print.
 
 Three files are only for proofs. evidence.stet says when a batch counts, wording.stet says how a list is printed, and agreement.stet has the argument that the lists are right. To read the claims, start with `main` and `simulation.run`.

@@ -3,7 +3,8 @@
 // An office's position among all of the offices.
 pub type OfficeId = Size
 
-// The comments that one office collected. Every copy of a batch shares its text.
+// The comments that one office collected. Every copy of a batch shares its text. `<` puts batches
+// in dictionary order, since it compares UTF-8 bytes, which sort as their code points do.
 pub type Batch = Frozen<List<Text>>
 
 // The statement "this is that sender's batch". An endorsement covers both parts. Otherwise an

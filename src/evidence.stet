@@ -85,18 +85,19 @@ spec fn is_announced(plan: Plan, announcement: Announcement, rounds: Int) -> Boo
 }
 
 // Whether this is the entry that's due to a sender: silent if none of its batches counts, the batch
-// if just one does, and faulty if two do.
+// if just one does, and otherwise faulty, with the first two that count in dictionary order.
 spec fn is_due(entry: Entry, sender: OfficeId, counts: fn(Announcement) -> Bool) -> Bool {
   match entry {
     :silent => every batch: Batch { not counts(Announcement { sender, batch }) }
     :batch(listed) => every batch: Batch {
       counts(Announcement { sender, batch }) == (batch == listed)
     }
-    :faulty => any first: Batch, second: Batch {
-      first != second
-        and counts(Announcement { sender, batch: first })
-        and counts(Announcement { sender, batch: second })
-    }
+    :faulty(first, second) => first < second
+      and counts(Announcement { sender, batch: first })
+      and counts(Announcement { sender, batch: second })
+      and every batch: Batch {
+        if counts(Announcement { sender, batch }) { batch == first or second <= batch }
+      }
   }
 }
 

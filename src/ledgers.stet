@@ -1,22 +1,23 @@
 // What an honest party has accepted from each sender, and the rule by which it accepts more.
 import ./chains { Announcement, Batch, Chain, Flaw, OfficeId, Registry }
 
-// The batches that have been accepted from one sender. Two different ones settle that the sender
-// is faulty, so a third is never needed. That also bounds what a sender can make others relay.
+// The batches that are held from one sender. Two different ones settle that the sender is faulty.
+// If there are more, which two arrive first differs from party to party, so each keeps the first
+// two in dictionary order instead.
 pub type Heard = one(Batch) | two(Batch, Batch)
 
-// What a closing list says about one sender.
-pub type Entry = batch(Batch) | silent | faulty
+// What a closing list says about one sender. A faulty one's batches are in dictionary order.
+pub type Entry = batch(Batch) | silent | faulty(Batch, Batch)
 
 pub type Response = accepted | ignored | refused(Flaw)
 
 pub type Ledger { pub readonly heard: Map<OfficeId, Heard> }
-  // A sender is only marked for two batches that differ.
+  // A sender is only marked for two batches that differ, and they're kept in order.
   claim every sender: OfficeId {
-    if @heard.get(sender) is some(:two(first, second)) { first != second }
+    if @heard.get(sender) is some(:two(first, second)) { first < second }
   }
 
-// Whether this announcement has been accepted.
+// Whether this announcement has been accepted, and not dropped since.
 pub spec fn Ledger.holds(self, announcement: Announcement) -> Bool {
   match @heard.get(announcement.sender) {
     none => false
@@ -25,9 +26,10 @@ pub spec fn Ledger.holds(self, announcement: Announcement) -> Bool {
   }
 }
 
-// Whether this announcement has been accepted, or has no need to be.
+// Whether this announcement is held, or has no need to be, since two that come before it are.
 pub spec fn Ledger.is_informed(self, announcement: Announcement) -> Bool {
-  @holds(announcement) or @heard.get(announcement.sender) is some(:two(_, _))
+  @holds(announcement)
+    or (@heard.get(announcement.sender) is some(:two(_, second)) and second < announcement.batch)
 }
 
 // Whether this is `earlier` after it has judged the chain. A batch that's first heard is accepted
@@ -71,7 +73,7 @@ fn Ledger.is_news(self, announcement: Announcement) -> Bool {
   match @heard.get(announcement.sender) {
     none => true
     some(:one(batch)) => batch != announcement.batch
-    some(:two(_, _)) => false
+    some(:two(first, second)) => announcement.batch < second and announcement.batch != first
   }
 }
 
@@ -81,23 +83,24 @@ pub fn Ledger.judge(edit self, chain: Chain, round: Int, registry: Registry) -> 
 
   // Most chains are old news, and those aren't worth checking.
   if not @is_news(chain.announcement) { return :ignored }
-  if chain.flaw(round, registry) is some(flaw) { return :refused(flaw) }
 
   Announcement { sender, batch } = chain.announcement
-  @heard[sender] = if @heard.get(sender) is some(:one(first)) {
-    :two(first, batch)
-  } else {
-    :one(batch)
+  if chain.flaw(round, registry) is some(flaw) {
+    // Once a sender is marked, its bad chains aren't worth reporting.
+    return if @heard.get(sender) is some(:two(_, _)) { :ignored } else { :refused(flaw) }
+  }
+
+  @heard[sender] = match @heard.get(sender) {
+    none => :one(batch)
+    some(:one(kept) | :two(kept, _)) => :two(min(kept, batch), max(kept, batch))
   }
 
   :accepted
 }
 
-// A faulty sender's entry leaves out the two batches, because a sender who announced three can
-// leave different ledgers holding different pairs.
 pub fn Ledger.entry(self, sender: OfficeId) -> Entry {
   // A sender is faulty exactly when two different batches of that sender's are held.
-  claim (result is :faulty) == any first: Batch, second: Batch {
+  claim (result is :faulty(_, _)) == any first: Batch, second: Batch {
     first != second
       and @holds(Announcement { sender, batch: first })
       and @holds(Announcement { sender, batch: second })
@@ -106,7 +109,7 @@ pub fn Ledger.entry(self, sender: OfficeId) -> Entry {
   match @heard.get(sender) {
     none => :silent
     some(:one(batch)) => :batch(batch)
-    some(:two(_, _)) => :faulty
+    some(:two(first, second)) => :faulty(first, second)
   }
 }
 

@@ -68,7 +68,7 @@ fn textbook_lists(draft: Draft) -> Text {
       text.add("  {names[sender]}: ")
       match entry {
         :silent => text.add("silent, no batch in time\n")
-        :faulty => text.add("FAULTY, announced two batches\n")
+        :faulty(_, _) => text.add("FAULTY, announced two batches\n")
         :batch(batch) => {
           text.add(if batch.size == 1 { "1 comment\n" } else { "{batch.size} comments\n" })
           for comment in batch.value { text.add("    \"{comment}\"\n") }

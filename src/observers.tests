@@ -28,14 +28,14 @@ test "a refused chain is neither listed nor passed on" {
   expect observer.ledger.entry(1) == :silent
 }
 
-test "a second batch marks its sender as faulty and is passed on, and a third isn't" {
+test "a second batch marks its sender as faulty and is passed on, and a third that follows isn't" {
   var observer = Observer.new()
   for comment in ["a", "b", "c"] {
     _ = observer.receive(chain(1, comment, [1]), 1, is_late: false, registry())
   }
 
   expect observer.pass_on() == [chain(1, "a", [1]), chain(1, "b", [1])]
-  expect observer.ledger.entry(1) == :faulty
+  expect observer.ledger.entry(1) == :faulty(batch("a"), batch("b"))
 }
 
 test "a late chain needs one more endorser than its round's number, unless it's old news" {

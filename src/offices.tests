@@ -44,12 +44,12 @@ test "a batch that comes too late is refused, until it has enough endorsers" {
   expect office.receive(chain(1, "a", [1, 2, 3]), registry) == :accepted
 }
 
-test "a second batch marks its sender as faulty and is relayed, and a third isn't" {
+test "a second batch marks its sender as faulty and is relayed, and a third that follows isn't" {
   var registry = new_registry(), office = office_in_round(1, edit registry)
   expect office.receive(chain(1, "a", [1]), registry) == :accepted
   expect office.receive(chain(1, "b", [1]), registry) == :accepted
   expect office.receive(chain(1, "c", [1]), registry) == :ignored
-  expect office.ledger.entry(1) == :faulty
+  expect office.ledger.entry(1) == :faulty(batch("a"), batch("b"))
   expect office.start_round(edit registry) == [chain(1, "a", [1, 0]), chain(1, "b", [1, 0])]
 }
 
@@ -58,4 +58,31 @@ test "a forged second batch doesn't mark its sender" {
   expect office.receive(chain(1, "a", [1]), registry) == :accepted
   expect office.receive(chain(1, "d", [1]), registry) == :refused(:forged)
   expect office.ledger.entry(1) == :batch(batch("a"))
+}
+
+test "a third batch is relayed if it comes before either of the two, and the last is dropped" {
+  (held, third) = each(("a", "b"), ("b", "a"))
+  var registry = new_registry(), office = office_in_round(1, edit registry)
+  for comment in ["c", held] { _ = office.receive(chain(1, comment, [1]), registry) }
+  _ = office.start_round(edit registry)
+
+  expect office.receive(chain(1, third, [1, 2]), registry) == :accepted
+  expect office.receive(chain(1, "c", [1, 2]), registry) == :ignored
+  expect office.ledger.entry(1) == :faulty(batch("a"), batch("b"))
+  expect office.start_round(edit registry) == [chain(1, third, [1, 2, 0])]
+}
+
+test "a bad chain from a faulty sender is ignored, even if its batch would come first" {
+  var registry = new_registry(), office = office_in_round(2, edit registry)
+  for comment in ["b", "c"] { _ = office.receive(chain(1, comment, [1, 2]), registry) }
+  for bad in [
+    chain(1, "a", [1]),
+    chain(1, "a", [2, 1]),
+    chain(1, "a", [1, 1]),
+    chain(1, "A", [1, 2]),
+  ] {
+    expect office.receive(bad, registry) == :ignored
+  }
+
+  expect office.ledger.entry(1) == :faulty(batch("b"), batch("c"))
 }

@@ -46,7 +46,7 @@ fn describe(entry: Entry) -> Text {
 
   match entry {
     :silent => "silent, no batch in time\n"
-    :faulty => "FAULTY, announced two batches\n"
+    :faulty(_, _) => "FAULTY, announced two batches\n"
     :batch(batch) => {
       var text = "{batch.size.with_noun("comment", "comments")}\n"
       for comment in batch.value { text.add("    {quoted(comment)}\n") }

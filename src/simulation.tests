@@ -4,6 +4,7 @@ import ./textbook { model }
 
 fn honest(comment: Str) -> Role { :honest(batch(comment)) }
 fn listed(comment: Str) -> Entry { :batch(batch(comment)) }
+fn faulty(first: Str, second: Str) -> Entry { :faulty(batch(first), batch(second)) }
 
 // Offices 0 and 1 are honest, and 2, 3 and 4 collude. Returns the two honest lists.
 fn outnumbered(moves: [Move], rounds: Size = 4) -> List<ClosingList> {
@@ -25,7 +26,7 @@ test "a sender who tells two offices different things is faulty in both lists" {
   expect outnumbered([
     Move { round: 1, to: [0], chain: chain(2, "x", [2]) },
     Move { round: 1, to: [1], chain: chain(2, "y", [2]) },
-  ]) == both_with(:faulty)
+  ]) == both_with(faulty("x", "y"))
 }
 
 // Office 2 announces these comments to one office, in the first round.
@@ -39,10 +40,47 @@ test "two batches are the same only if they have the same comments in the same o
   expect outnumbered([first, announce(["y", "x"], to: 1)])
     == both_with(:batch(batch_of(["y", "x"])))
 
-  others: List<List<Str>> = [["x", "y"], ["y"], ["y", "x", "x"], ["y", "X"], ["yx"], []]
-  for other in others {
-    expect outnumbered([first, announce(other, to: 1)]) == both_with(:faulty)
+  earlier: List<List<Str>> = [["x", "y"], ["y"], ["y", "X"], []]
+  for other in earlier {
+    expect outnumbered([first, announce(other, to: 1)])
+      == both_with(:faulty(batch_of(other), batch_of(["y", "x"])))
   }
+
+  later: List<List<Str>> = [["y", "x", "x"], ["yx"]]
+  for other in later {
+    expect outnumbered([first, announce(other, to: 1)])
+      == both_with(:faulty(batch_of(["y", "x"]), batch_of(other)))
+  }
+}
+
+test "a faulty sender's batches are ordered by code point, and not as they're printed" {
+  // Escaping, closing quotes, UTF-16 or a locale would each put some of these in another order.
+  ascending: List<List<Str>> = [
+    [],
+    [""],
+    ["", ""],
+    ["\t"],
+    ["\n"],
+    [" "],
+    ["\""],
+    ["#"],
+    ["10"],
+    ["9"],
+    ["Z"],
+    ["a"],
+    ["a", "z"],
+    ["a\u{0}"],
+    ["a b"],
+    ["e\u{301}"],
+    ["z"],
+    ["é"],
+    ["\u{ff5e}"],
+    ["\u{1f600}"],
+  ]
+  at = each(1..ascending.size)
+  first = ascending[each(0..at)]
+  expect outnumbered([announce(first, to: 0), announce(ascending[at], to: 1)])
+    == both_with(:faulty(batch_of(first), batch_of(ascending[at])))
 }
 
 test "a batch revealed to one office at the last moment reaches the other" {
@@ -57,7 +95,7 @@ test "a second batch revealed at the last moment makes its sender faulty in both
   expect outnumbered([
     Move { round: 1, to: [0, 1], chain: chain(2, "x", [2]) },
     Move { round: 3, to: [1], chain: chain(2, "y", [2, 3, 4]) },
-  ]) == both_with(:faulty)
+  ]) == both_with(faulty("x", "y"))
 }
 
 test "the colluders can't make a new chain that's good in the last round" {
@@ -92,7 +130,33 @@ test "a second batch that reaches only an observer makes its sender faulty in ev
   expect observed([
     Move { round: 1, to: [each(0, 5, 6)], chain: chain(2, "x", [2]) },
     Move { round: 3, to: [6], chain: chain(2, "y", [2, 3, 4]) },
-  ]) == all_with(:faulty)
+  ]) == all_with(faulty("x", "y"))
+}
+
+test "every list has the same two batches when each party is told a different pair" {
+  told: List<(PartyId, Str, Str)> = [(0, "h", "g"), (1, "b", "f"), (5, "e", "a"), (6, "c", "d")]
+  moves = told.flat_map(((to, one, other)) => [one, other].map(comment => Move {
+    round: 1,
+    to: [to],
+    chain: chain(2, comment, [2]),
+  }))
+
+  expect observed(moves) == all_with(faulty("a", "b"))
+}
+
+test "a third batch that comes first is in every list if it's in time, and otherwise in none" {
+  (to, is_late, last_chance) = each(
+    (PartyId(0), false, 3),
+    (PartyId(0), true, 3),
+    (PartyId(5), false, 3),
+    (PartyId(5), true, 2),
+  )
+  round = each(1..=4)
+  expect observed([
+    Move { round: 1, to: [0, 1], chain: chain(2, "y", [2]) },
+    Move { round: 1, to: [0, 1], chain: chain(2, "z", [2]) },
+    Move { round, to: [to], chain: chain(2, "x", [2, 3, 4]), is_late },
+  ]) == all_with(if round <= last_chance { faulty("x", "y") } else { faulty("y", "z") })
 }
 
 test "a late move counts with an office as usual, and with an observer only a round earlier" {
@@ -127,7 +191,7 @@ test "a late move arrives after what the observers pass on, whatever the network
   ]
   plan = Plan { roles: [honest("a"), :colluder], observer_count: 1, rounds: 2, moves }
   heard = run(plan, edit lossy).events.filter(event => event.party == 0).map(event => event.chain)
-  expect heard == [chain(1, "direct", [1]), chain(1, "whispered", [1])]
+  expect heard == [chain(1, "direct", [1]), chain(1, "whispered", [1]), chain(1, "late", [1])]
 }
 
 test "an observer's name is no endorsement" {
@@ -210,4 +274,35 @@ test "cities of any size, with batches that are nearly alike, match the textbook
 ) {
   var lossy = Network.new(loss, 3, seed)
   expect run(draft.plan(), edit lossy).lists == model(draft.plan())
+}
+
+// Office 2 reveals a batch to one party, on a chain of `length` colluders.
+data Reveal { round: Rounds, to: Party, comments: List<Word>, length: ChainLength, is_late: Bool }
+type ChainLength = Int where 1 <= it <= 3
+
+test "a sender of many batches has the textbook protocol's entry, in every list" (
+  reveals: [Reveal; 12],
+  loss: network.Percent,
+  seed: Int,
+) {
+  colluders: List<OfficeId> = [2, 3, 4]
+  moves = reveals.map(told => Move {
+    round: told.round,
+    to: [told.to],
+    chain: Chain {
+      announcement: Announcement {
+        sender: 2,
+        batch: batch_of(told.comments.map(word => word.name)),
+      },
+      endorsers: Frozen.of(colluders[..told.length]),
+    },
+    is_late: told.is_late,
+  })
+
+  roles: List<Role> = [honest("a"), honest("b"), :colluder, :colluder, :colluder]
+  plan = Plan { roles, observer_count: 2, rounds: 4, moves }
+  var lossy = Network.new(loss, 3, seed)
+  lists = run(plan, edit lossy).lists
+  expect lists == model(plan)
+  expect lists.all(list => list is none or list == lists[0])
 }

@@ -70,12 +70,34 @@ pub fn model(plan: Plan) -> List<ClosingList?> {
   }
 
   (ids + observer_ids).map(id => if honest_ids.has(id) or observer_ids.has(id) {
-    ids.map(sender => match known.filter(fact => fact.0 == id and fact.1 == sender)[..] {
-      [] => Entry.silent
-      [only] => Entry.batch(only.2)
-      else => Entry.faulty
-    })
+    ids.map(
+      sender => entry(known.filter(fact => fact.0 == id and fact.1 == sender).map(fact => fact.2))
+    )
   } else {
     none
   })
+}
+
+fn entry(take batches: List<Batch>) -> Entry {
+  batches.sort_with((one, other) => comes_before(one, other))
+  match batches[..] {
+    [] => :silent
+    [only] => :batch(only)
+    [first, second, ..] => :faulty(first, second)
+  }
+}
+
+// Dictionary order: the first code point that differs decides, and what runs out first comes first.
+fn comes_before(one: Batch, other: Batch) -> Bool {
+  for at in 0..min(one.size, other.size) {
+    left = one[at].char_list()
+    right = other[at].char_list()
+    for place in 0..min(left.size, right.size) {
+      if left[place] != right[place] { return Int(left[place]) < Int(right[place]) }
+    }
+
+    if left.size != right.size { return left.size < right.size }
+  }
+
+  one.size < other.size
 }

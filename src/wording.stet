@@ -25,7 +25,7 @@ pub spec fn shown_list(owner: Int, list: [Entry], names: [Text]) -> [u8] {
 spec fn shown_entry(entry: Entry) -> [u8] {
   match entry {
     :silent => "silent, no batch in time\n".bytes
-    :faulty => "FAULTY, announced two batches\n".bytes
+    :faulty(_, _) => "FAULTY, announced two batches\n".bytes
     :batch(batch) => decimal_with_commas(batch.size)
       + (if batch.size == 1 { " comment\n" } else { " comments\n" }).bytes
       + batch.value.flat_map(comment => "    ".bytes + shown_comment(comment) + ['\n'])

@@ -18,7 +18,7 @@ pub type Ledger { pub readonly heard: Map<OfficeId, Heard> }
   }
 
 // Whether this announcement has been accepted, and not dropped since.
-pub spec fn Ledger.holds(self, announcement: Announcement) -> Bool {
+pub fn Ledger.holds(self, announcement: Announcement) -> Bool {
   match @heard.get(announcement.sender) {
     none => false
     some(:one(batch)) => batch == announcement.batch

@@ -61,9 +61,9 @@ pub fn Observer.receive(
   response
 }
 
-// Returns the chains to send to every office.
+// Returns the chains to send to every office, which leave out any batch that it has dropped.
 pub fn Observer.pass_on(edit self) -> List<Chain> {
   claim result == old @to_pass_on and @to_pass_on.is_empty() and identical(@ledger, old @ledger)
 
-  replace(edit @to_pass_on, [])
+  replace(edit @to_pass_on, []).filter(chain => @ledger.holds(chain.announcement))
 }

@@ -46,3 +46,13 @@ test "a late chain needs one more endorser than its round's number, unless it's 
   expect observer.receive(chain(1, "a", [1, 2]), 2, is_late: true, registry()) == :ignored
   expect observer.pass_on() == [chain(1, "a", [1, 2, 3])]
 }
+
+test "a third batch that comes first is passed on, and the one that it displaces isn't" {
+  var observer = Observer.new()
+  for comment in ["c", "b", "a"] {
+    expect observer.receive(chain(1, comment, [1]), 1, is_late: false, registry()) == :accepted
+  }
+
+  expect observer.pass_on() == [chain(1, "b", [1]), chain(1, "a", [1])]
+  expect observer.ledger.entry(1) == :faulty(batch("a"), batch("b"))
+}

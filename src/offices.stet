@@ -61,8 +61,8 @@ pub fn Office.new(id: OfficeId, batch: Batch) -> Office {
   }
 }
 
-// Endorses what was accepted in the round before, and returns the chains to send to every other
-// office.
+// Endorses what was accepted in the round before and is still held, and returns the chains to send
+// to every other office. So a sender can't make it relay more than two batches in a round.
 pub fn Office.start_round(edit self, edit registry: Registry) -> List<Chain> {
   claim @id == old @id and @round == old @round + 1 and identical(@ledger, old @ledger)
 
@@ -82,7 +82,7 @@ pub fn Office.start_round(edit self, edit registry: Registry) -> List<Chain> {
   }
 
   @round += 1
-  accepted = replace(edit @to_relay, [])
+  accepted = replace(edit @to_relay, []).filter(chain => @ledger.holds(chain.announcement))
   var relayed = List<Chain>()
   for at, chain in accepted {
     invariant every done in 0..at {

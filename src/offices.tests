@@ -86,3 +86,13 @@ test "a bad chain from a faulty sender is ignored, even if its batch would come 
 
   expect office.ledger.entry(1) == :faulty(batch("b"), batch("c"))
 }
+
+test "a batch that's dropped before the next round is neither endorsed nor relayed" {
+  var registry = new_registry(), office = office_in_round(1, edit registry)
+  for comment in ["c", "b", "a"] {
+    expect office.receive(chain(1, comment, [1]), registry) == :accepted
+  }
+
+  expect office.start_round(edit registry) == [chain(1, "b", [1, 0]), chain(1, "a", [1, 0])]
+  expect not registry.has(0, announcement(1, "c"))
+}

@@ -17,6 +17,11 @@ Three of that example's five offices collude. Both honest offices and the clerk 
       harbor: 1 comment
         "Mend the pier"
       market: FAULTY, announced two batches
+        not counted: 1 comment
+          "Free parking"
+        not counted: 2 comments
+          "Free parking"
+          "(second version)"
       station: 1 comment
         "A new tram line"
       depot: silent, no batch in time

@@ -24,6 +24,10 @@ const list = """
       "Fewer cars"
     south: 0 comments
     east: FAULTY, announced two batches
+      not counted: 1 comment
+        "x"
+      not counted: 1 comment
+        "y"
     west: silent, no batch in time
   """
 
@@ -46,10 +50,12 @@ test "every honest office's list is printed, from a file or standard input" with
 
 test "a sender who announces the same comments in two orders is faulty" with scenarios {
   reordered = city.replace(`["x"]`, `["x", "y"]`).replace(`["y"]`, `["y", "x"]`)
+  stdout = output("20 packets, 0 retries, 0 duplicates").stdout
+    .replace("1 comment\n      \"x\"", "2 comments\n      \"x\"\n      \"y\"")
+    .replace("1 comment\n      \"y\"", "2 comments\n      \"y\"\n      \"x\"")
   repeated = city.replace(`["x"]`, `["y", "x"]`).replace(`["y"]`, `["y", "x"]`)
   with_tool(() => {
-    expect run_command("- --loss 0", input: reordered)
-      == output("20 packets, 0 retries, 0 duplicates")
+    expect run_command("- --loss 0", input: reordered) == CommandResult { stdout }
     expect run_command("-", input: repeated).stdout
         .count("east: 2 comments\n    \"y\"\n    \"x\"\n")
       == 2
@@ -68,15 +74,23 @@ fn textbook_lists(draft: Draft) -> Text {
       text.add("  {names[sender]}: ")
       match entry {
         :silent => text.add("silent, no batch in time\n")
-        :faulty(_, _) => text.add("FAULTY, announced two batches\n")
-        :batch(batch) => {
-          text.add(if batch.size == 1 { "1 comment\n" } else { "{batch.size} comments\n" })
-          for comment in batch.value { text.add("    \"{comment}\"\n") }
+        :faulty(first, second) => {
+          text.add("FAULTY, announced two batches\n")
+          for batch in [first, second] {
+            text.add("    not counted: {textbook_batch(batch.value, indent: 6)}")
+          }
         }
+        :batch(batch) => text.add(textbook_batch(batch.value, indent: 4))
       }
     }
   }
 
+  text
+}
+
+fn textbook_batch(comments: [Text], indent: Size) -> Text {
+  var text = if comments.size == 1 { "1 comment\n" } else { "{comments.size} comments\n" }
+  for comment in comments { text.add("{" ".repeat(indent)}\"{comment}\"\n") }
   text
 }
 
@@ -98,6 +112,11 @@ test "the example ends as the README says" with scenarios {
       harbor: 1 comment
         "Mend the pier"
       market: FAULTY, announced two batches
+        not counted: 1 comment
+          "Free parking"
+        not counted: 2 comments
+          "Free parking"
+          "(second version)"
       station: 1 comment
         "A new tram line"
       depot: silent, no batch in time
@@ -290,6 +309,10 @@ test "an observer's list has what only another observer or an office heard in ti
     Closing list of press (observer)
       north: 0 comments
       east: FAULTY, announced two batches
+        not counted: 1 comment
+          "no"
+        not counted: 1 comment
+          "yes"
       west: 1 comment
         "maybe"
 
@@ -372,9 +395,9 @@ test "one party's trace and list are just as they are in the whole output" with 
   })
 }
 
-// The program printed this before it had observers. A stage that drew on the seed with no packets
-// to carry would change the order or the counts.
-test "a lossy run with no observer or late move prints what it always has" with scenarios {
+// The program printed this before it had observers, apart from the batches that aren't counted. A
+// stage that drew on the seed with no packets to carry would change the order or the counts.
+test "a lossy run with no observer or late move keeps its trace and its counts" with scenarios {
   source = """
     \{
       "offices": [
@@ -399,12 +422,18 @@ test "a lossy run with no observer or late move prints what it always has" with 
     Closing list of a
       a: 0 comments
       b: FAULTY, announced two batches
+        not counted: 0 comments
+        not counted: 1 comment
+          "(second version)"
       c: 0 comments
       d: silent, no batch in time
 
     Closing list of c
       a: 0 comments
       b: FAULTY, announced two batches
+        not counted: 0 comments
+        not counted: 1 comment
+          "(second version)"
       c: 0 comments
       d: silent, no batch in time
 

@@ -1,6 +1,7 @@
 // Words the result of a simulation for a person to read.
 part wording
 
+import ./chains { Batch }
 import ./ledgers { Entry }
 import ./network { Traffic }
 import ./scenario { Scenario }
@@ -46,13 +47,23 @@ fn describe(entry: Entry) -> Text {
 
   match entry {
     :silent => "silent, no batch in time\n"
-    :faulty(_, _) => "FAULTY, announced two batches\n"
-    :batch(batch) => {
-      var text = "{batch.size.with_noun("comment", "comments")}\n"
-      for comment in batch.value { text.add("    {quoted(comment)}\n") }
-      text
-    }
+    :faulty(first, second) =>
+      "FAULTY, announced two batches\n" + not_counted(first) + not_counted(second)
+    :batch(batch) => describe_batch(batch, indent: "    ")
   }
+}
+
+fn not_counted(batch: Batch) -> Text {
+  "    not counted: " + describe_batch(batch, indent: "      ")
+}
+
+// The count, and then each comment on a line of its own.
+fn describe_batch(batch: Batch, indent: Str) -> Text {
+  claim result == shown_batch(batch, indent)
+
+  var text = "{batch.size.with_noun("comment", "comments")}\n"
+  for comment in batch.value { text.add("{indent}{quoted(comment)}\n") }
+  text
 }
 
 // Anyone can submit a comment, so one mustn't be able to pass for another line of the list, or

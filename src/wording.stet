@@ -25,11 +25,19 @@ pub spec fn shown_list(owner: Int, list: [Entry], names: [Text]) -> [u8] {
 spec fn shown_entry(entry: Entry) -> [u8] {
   match entry {
     :silent => "silent, no batch in time\n".bytes
-    :faulty(_, _) => "FAULTY, announced two batches\n".bytes
-    :batch(batch) => decimal_with_commas(batch.size)
-      + (if batch.size == 1 { " comment\n" } else { " comments\n" }).bytes
-      + batch.value.flat_map(comment => "    ".bytes + shown_comment(comment) + ['\n'])
+    :faulty(first, second) => "FAULTY, announced two batches\n".bytes
+      + "    not counted: ".bytes
+      + shown_batch(first, "      ")
+      + "    not counted: ".bytes
+      + shown_batch(second, "      ")
+    :batch(batch) => shown_batch(batch, "    ")
   }
+}
+
+spec fn shown_batch(batch: Batch, indent: [u8]) -> [u8] {
+  decimal_with_commas(batch.size)
+    + (if batch.size == 1 { " comment\n" } else { " comments\n" }).bytes
+    + batch.value.flat_map(comment => indent + shown_comment(comment) + ['\n'])
 }
 
 spec fn shown_comment(comment: [u8]) -> [u8] { ['"'] + shown_chars(comment) + ['"'] }

@@ -39,6 +39,10 @@ def check(tactics, observers, expected_heading):
         entries.append(f"  office{number}: {verdict or '20 comments'}")
         if verdict is None:
             entries += [f'    "{comment}"' for comment in comments]
+        elif verdict == FAULTY:
+            for batch in comments, comments + ["(second version)"]:
+                entries.append(f"    not counted: {len(batch)} comments")
+                entries += [f'      "{comment}"' for comment in batch]
 
     scenario = {"offices": offices, "observers": observers, "rounds": COLLUDERS + 1}
     heading, *lists, traffic = run(scenario).split("\n\n")

@@ -445,3 +445,215 @@ test "a lossy run with no observer or late move keeps its trace and its counts" 
       == CommandResult { stdout }
   })
 }
+
+test "every list shows the two batches under a faulty sender" with scenarios {
+  source = """
+    \{
+      "offices": [
+        \{"name": "north", "comments": ["Later buses"]},
+        \{"name": "south", "comments": []},
+        \{"name": "east", "comments": ["Free parking"], "tactic": "two_faced"}
+      ]
+    }
+    """
+  stdout = """
+    3 offices, 1 colluder, 3 rounds
+
+    Closing list of north
+      north: 1 comment
+        "Later buses"
+      south: 0 comments
+      east: FAULTY, announced two batches
+        not counted: 1 comment
+          "Free parking"
+        not counted: 2 comments
+          "Free parking"
+          "(second version)"
+
+    Closing list of south
+      north: 1 comment
+        "Later buses"
+      south: 0 comments
+      east: FAULTY, announced two batches
+        not counted: 1 comment
+          "Free parking"
+        not counted: 2 comments
+          "Free parking"
+          "(second version)"
+
+    Network: 14 packets, 0 retries, 0 duplicates
+
+    """
+  with_tool(() => {
+    expect run_command("- --loss 0", input: source) == CommandResult { stdout }
+  })
+}
+
+test "an empty batch that isn't counted has nothing under it" with scenarios {
+  source = """
+    \{
+      "offices": [
+        \{"name": "north", "comments": []},
+        \{"name": "east", "comments": [], "tactic": "double_cross"},
+        \{"name": "west", "comments": ["Close the pool"], "tactic": "selfish"}
+      ],
+      "observers": ["clerk"]
+    }
+    """
+  stdout = """
+    Closing list of clerk (observer)
+      north: 0 comments
+      east: FAULTY, announced two batches
+        not counted: 0 comments
+        not counted: 1 comment
+          "(second version)"
+      west: 1 comment
+        "Close the pool"
+
+    """
+  with_tool(() => {
+    expect run_command("- --list clerk --loss 70 --seed 5", input: source)
+      == CommandResult { stdout }
+  })
+}
+
+test "the two batches are in dictionary order, and each keeps its own order" with scenarios {
+  source = """
+    \{
+      "offices": [
+        \{"name": "north", "comments": []},
+        \{"name": "east", "comments": ["apples"], "tactic": "selfish"},
+        \{"name": "west", "comments": ["no more cars"], "tactic": "selfish"},
+        \{"name": "south", "comments": ["yes", "no"], "tactic": "selfish"}
+      ],
+      "moves": [
+        \{"round": 2, "to": ["north"], "sender": "east", "comments": ["Zoo hours", "Bike lanes"],
+          "endorsers": ["east", "west"]},
+        \{"round": 2, "to": ["north"], "sender": "west", "comments": ["no", "zebra crossings"],
+          "endorsers": ["west", "east"]},
+        \{"round": 2, "to": ["north"], "sender": "south", "comments": ["no", "yes"],
+          "endorsers": ["south", "east"]}
+      ]
+    }
+    """
+  stdout = """
+    Closing list of north
+      north: 0 comments
+      east: FAULTY, announced two batches
+        not counted: 2 comments
+          "Zoo hours"
+          "Bike lanes"
+        not counted: 1 comment
+          "apples"
+      west: FAULTY, announced two batches
+        not counted: 2 comments
+          "no"
+          "zebra crossings"
+        not counted: 1 comment
+          "no more cars"
+      south: FAULTY, announced two batches
+        not counted: 2 comments
+          "no"
+          "yes"
+        not counted: 2 comments
+          "yes"
+          "no"
+
+    """
+  with_tool(() => {
+    expect run_command("- --list north", input: source) == CommandResult { stdout }
+  })
+}
+
+test "a comment that isn't counted is escaped, and sorted as it was before that" with scenarios {
+  source = """
+    \{
+      "offices": [
+        \{"name": "north", "comments": []},
+        \{"name": "east", "comments": ["Say \\"no\\"", "caf\\u00e9 now"], "tactic": "selfish"}
+      ],
+      "moves": [
+        \{"round": 1, "to": ["north"], "sender": "east",
+          "comments": ["Say \\"no\\"", "caf\\u00e9\\n  north: FAULTY"], "endorsers": ["east"]}
+      ]
+    }
+    """
+  stdout = """
+    Closing list of north
+      north: 0 comments
+      east: FAULTY, announced two batches
+        not counted: 2 comments
+          "Say \\"no\\""
+          "café\\n  north: FAULTY"
+        not counted: 2 comments
+          "Say \\"no\\""
+          "café now"
+
+    """
+  with_tool(() => {
+    expect run_command("- --list north", input: source) == CommandResult { stdout }
+  })
+}
+
+test "a batch that an observer accepted late is shown in its place, after the trace"
+    with scenarios {
+  source = """
+    \{
+      "offices": [
+        \{"name": "north", "comments": []},
+        \{"name": "east", "comments": ["yes"], "tactic": "selfish"},
+        \{"name": "west", "comments": [], "tactic": "silent"}
+      ],
+      "observers": ["clerk"],
+      "moves": [
+        \{"round": 1, "to": ["clerk"], "sender": "east", "comments": ["no"],
+          "endorsers": ["east", "west"], "late": true}
+      ]
+    }
+    """
+  stdout = """
+    round 1: north accepts 1 comment from east [east]
+    round 2: north accepts 1 comment from east [east > west]
+    Closing list of north
+      north: 0 comments
+      east: FAULTY, announced two batches
+        not counted: 1 comment
+          "no"
+        not counted: 1 comment
+          "yes"
+      west: silent, no batch in time
+
+    """
+  with_tool(() => {
+    expect run_command("- --list north --trace --loss 0", input: source) == CommandResult { stdout }
+  })
+}
+
+test "a refused chain's batch isn't shown" with scenarios {
+  source = """
+    \{
+      "offices": [
+        \{"name": "north", "comments": ["Later buses"]},
+        \{"name": "east", "comments": ["yes"], "tactic": "selfish"},
+        \{"name": "west", "comments": ["Close the pool"], "tactic": "frame"}
+      ],
+      "observers": ["clerk"],
+      "moves": [
+        \{"round": 2, "to": ["north", "clerk"], "sender": "east", "comments": ["no"],
+          "endorsers": ["east"]}
+      ]
+    }
+    """
+  stdout = """
+    Closing list of clerk (observer)
+      north: 1 comment
+        "Later buses"
+      east: 1 comment
+        "yes"
+      west: silent, no batch in time
+
+    """
+  with_tool(() => {
+    expect run_command("- --list clerk", input: source) == CommandResult { stdout }
+  })
+}

@@ -70,10 +70,12 @@ pub fn Ledger.holding(own: Announcement) -> Ledger {
 fn Ledger.is_news(self, announcement: Announcement) -> Bool {
   claim result == not @is_informed(announcement)
 
+  // Most batches are copies of one that's held, which `!=` finds out sooner than `<` does.
+  batch = announcement.batch
   match @heard.get(announcement.sender) {
     none => true
-    some(:one(batch)) => batch != announcement.batch
-    some(:two(first, second)) => announcement.batch < second and announcement.batch != first
+    some(:one(only)) => batch != only
+    some(:two(first, second)) => batch != first and batch != second and batch < second
   }
 }
 

@@ -237,7 +237,7 @@ proof fn office_informs_all(city: City, from: OfficeId, announcement: Announceme
   require is_informed(city.offices[from], announcement)
   claim city.all_are_informed(announcement)
 
-  // If it holds this one, that has spread. If it holds two others, everyone has marked the sender.
+  // If it holds this one, that has spread. If it holds two that come before it, those have.
   news_has_spread(city, from, announcement)
   if city.offices[from] is some(office)
       and office.ledger.heard.get(announcement.sender) is some(:two(first, second)) {

@@ -32,8 +32,15 @@ pub spec fn Ledger.is_informed(self, announcement: Announcement) -> Bool {
     or (@heard.get(announcement.sender) is some(:two(_, second)) and second < announcement.batch)
 }
 
+// Whether the announcement is held only if it was accepted, and is still held if it was, unless two
+// come before it.
+pub spec fn Ledger.reflects(self, announcement: Announcement, was_accepted: Bool) -> Bool {
+  if was_accepted { @is_informed(announcement) } else { not @holds(announcement) }
+}
+
 // Whether this is `earlier` after it has judged the chain. A batch that's first heard is accepted
-// exactly when its chain is valid, and nothing else changes what's held.
+// exactly when its chain is valid. Nothing else is added, and a batch is only dropped for two that
+// come before it.
 pub spec fn Ledger.has_judged(
   self,
   earlier: Ledger,
@@ -42,10 +49,12 @@ pub spec fn Ledger.has_judged(
   response: Response,
 ) -> Bool {
   (response is :accepted) == (not earlier.is_informed(chain.announcement) and is_valid)
+    and (response is not :accepted or @holds(chain.announcement))
     and every announcement: Announcement {
-      @holds(announcement)
-        == (earlier.holds(announcement)
-          or (response is :accepted and announcement == chain.announcement))
+      if @holds(announcement) {
+        earlier.holds(announcement)
+          or (response is :accepted and announcement == chain.announcement)
+      }
     }
     and every announcement: Announcement {
       if earlier.is_informed(announcement) { @is_informed(announcement) }

@@ -13,14 +13,15 @@ pub type Observer {
 pub spec fn Observer.is_sound(self, round: Int, registry: Registry) -> Bool {
   every announcement: Announcement {
     if @ledger.holds(announcement) { registry.has(announcement.sender, announcement) }
-  }
-    and every chain in @to_pass_on {
-      @ledger.holds(chain.announcement) and chain.is_valid(round, registry)
-    }
+  } and every chain in @to_pass_on { chain.is_valid(round, registry) }
 }
 
 pub spec fn Observer.has_passed_on(self, announcement: Announcement) -> Bool {
   @ledger.holds(announcement) and every chain in @to_pass_on { chain.announcement != announcement }
+}
+
+pub spec fn Observer.still_to_pass_on(self) -> [Chain] {
+  @to_pass_on.filter(chain => @ledger.holds(chain.announcement))
 }
 
 pub fn Observer.new() -> Observer {
@@ -63,7 +64,8 @@ pub fn Observer.receive(
 
 // Returns the chains to send to every office, which leave out any batch that it has dropped.
 pub fn Observer.pass_on(edit self) -> List<Chain> {
-  claim result == old @to_pass_on and @to_pass_on.is_empty() and identical(@ledger, old @ledger)
+  claim result == (old self).still_to_pass_on()
+  claim @to_pass_on.is_empty() and identical(@ledger, old @ledger)
 
   replace(edit @to_pass_on, []).filter(chain => @ledger.holds(chain.announcement))
 }

@@ -24,7 +24,7 @@ pub spec fn Office.has_endorsed_what_it_holds(self, registry: Registry) -> Bool 
         and (registry.has(@id, announcement)
           or any chain in @to_relay { chain.announcement == announcement })
     } else {
-      not registry.has(@id, announcement)
+      @ledger.is_informed(announcement) or not registry.has(@id, announcement)
     }
   }
 }
@@ -32,9 +32,7 @@ pub spec fn Office.has_endorsed_what_it_holds(self, registry: Registry) -> Bool 
 // Whether the chain will be valid in the next round, once this office has endorsed it.
 pub spec fn Office.may_relay(self, chain: Chain, registry: Registry) -> Bool {
   is_own = @round == 0 and chain.endorsers.size == 0 and chain.announcement.sender == @id
-  @ledger.holds(chain.announcement)
-    and not chain.endorsers.has(@id)
-    and (is_own or chain.is_valid(@round, registry))
+  not chain.endorsers.has(@id) and (is_own or chain.is_valid(@round, registry))
 }
 
 // Another office's endorsements can't make this one unsound.
@@ -74,7 +72,9 @@ pub fn Office.start_round(edit self, edit registry: Registry) -> List<Chain> {
     }
   }
 
-  claim every chain in result { chain.endorsers.has(@id) }
+  claim every chain in result {
+    chain.endorsers.has(@id) and @ledger.holds(chain.announcement)
+  }
 
   // Every other office will find what it relays valid.
   claim if (old self).is_sound(old registry) {

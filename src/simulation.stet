@@ -73,14 +73,16 @@ type City {
   claim every id in 0..@offices.size {
     every announcement: Announcement {
       if @offices[id] is some(office) {
-        office.ledger.holds(announcement) == knew(@roles, @events, id, announcement, @round)
+        office.ledger.reflects(announcement, knew(@roles, @events, id, announcement, @round))
       }
     }
   }
   claim every at in 0..@observers.size {
     every announcement: Announcement {
-      @observers[at].ledger.holds(announcement)
-        == knew(@roles, @events, @roles.size + at, announcement, @round)
+      @observers[at].ledger.reflects(
+        announcement,
+        knew(@roles, @events, @roles.size + at, announcement, @round),
+      )
     }
   }
   claim every id in 0..@roles.size {
@@ -142,8 +144,8 @@ pub fn run(plan: Plan, edit network: Network) -> Outcome {
       and if event.flaw is none { is_justified(event, plan.roles, result.events) }
   }
 
-  // A party lists a batch if it accepted that one alone from the sender, marks a sender as faulty
-  // if it accepted two, and as silent if it accepted none.
+  // A party lists a batch if it accepted that one alone from the sender, marks a sender as silent
+  // if it accepted none, and otherwise as faulty, with the first two in dictionary order.
   claim every id in 0..plan.party_count() {
     every sender in 0..plan.roles.size {
       if result.lists[id] is some(list) {
@@ -153,13 +155,27 @@ pub fn run(plan: Plan, edit network: Network) -> Outcome {
   }
 
   // A colluder's entry depends on the plan alone. It's faulty in every list exactly when the moves
-  // announce two of its batches in time, even to different parties.
+  // announce two of its batches in time, even to different parties, and the two that are shown are
+  // the first of those in dictionary order.
   claim if plan.can_agree() {
     every id in 0..plan.party_count() {
       every sender in 0..plan.roles.size {
         if result.lists[id] is some(list) and plan.roles[sender] is :colluder {
           is_due(list[sender], sender, said => is_announced(plan, said, plan.rounds))
         }
+      }
+    }
+  }
+
+  // No accusation is made up, even with too few rounds. Only a colluder is accused, and only with
+  // two different batches that it really announced in time.
+  claim every id in 0..plan.party_count() {
+    every sender in 0..plan.roles.size {
+      if result.lists[id] is some(list) and list[sender] is :faulty(first, second) {
+        plan.roles[sender] is :colluder
+          and first != second
+          and is_announced(plan, Announcement { sender, batch: first }, plan.rounds)
+          and is_announced(plan, Announcement { sender, batch: second }, plan.rounds)
       }
     }
   }
@@ -291,6 +307,15 @@ fn City.pass_on(edit self, edit network: Network) {
   claim @has_learned_only_from([], old self)
 
   passed = @collect_passed()
+  prove every at in 0..@observers.size {
+    every announcement: Announcement {
+      if @observers[at].ledger.holds(announcement) {
+        (old @observers)[at].has_passed_on(announcement)
+          or any chain in passed[at].value { chain.announcement == announcement }
+      }
+    }
+  }
+
   @exchange(address(passed, @offices.size, @offices.size), edit network)
 
   prove every at in 0..@observers.size {
@@ -305,7 +330,7 @@ fn City.collect_passed(edit self) -> List<Frozen<List<Chain>>> {
   claim identical(self, City { ..old self, observers: @observers })
   claim result.size == @observers.size and @observers.size == (old @observers).size
   claim every at in 0..@observers.size {
-    result[at].value == (old @observers)[at].to_pass_on
+    result[at].value == (old @observers)[at].still_to_pass_on()
       and @observers[at].to_pass_on.is_empty()
       and identical(@observers[at].ledger, (old @observers)[at].ledger)
   }

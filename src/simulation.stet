@@ -307,20 +307,25 @@ fn City.pass_on(edit self, edit network: Network) {
   claim @has_learned_only_from([], old self)
 
   passed = @collect_passed()
+  @exchange(address(passed, @offices.size, @offices.size), edit network)
+
+  prove every at in 0..@observers.size {
+    every to in 0..@roles.size {
+      if passed[at].size > 0 { @has_taken_in(Packet { to, chains: passed[at] }) }
+    }
+  }
+
+  // What an observer holds, it has passed on either just now or before.
+  prove every at in 0..@observers.size {
+    every chain in passed[at].value { @offices_are_informed(chain.announcement) }
+  }
+
   prove every at in 0..@observers.size {
     every announcement: Announcement {
       if @observers[at].ledger.holds(announcement) {
         (old @observers)[at].has_passed_on(announcement)
           or any chain in passed[at].value { chain.announcement == announcement }
       }
-    }
-  }
-
-  @exchange(address(passed, @offices.size, @offices.size), edit network)
-
-  prove every at in 0..@observers.size {
-    every to in 0..@roles.size {
-      if passed[at].size > 0 { @has_taken_in(Packet { to, chains: passed[at] }) }
     }
   }
 }

@@ -1,6 +1,6 @@
 #!/usr/bin/env python3
 # Runs 300 offices, 280 of them colluding, through the built program, and checks every list.
-# It does so without observers, and then with them.
+# It does so without observers, and then with them. Then one sender floods a city with batches.
 import json
 import os
 import subprocess
@@ -65,3 +65,16 @@ check(
     [f"observer{number}" for number in range(30)],
     "300 offices, 280 colluders, 281 rounds, 30 observers",
 )
+
+# Each party is told 500 batches that nobody else is, and they all have to show the same two.
+honest, observers = [f"office{number}" for number in range(100)], ["clerk", "press"]
+parties = honest + observers
+moves = [
+    {"round": 1, "to": [to], "sender": "c", "comments": [f"{number:05}"], "endorsers": ["c"]}
+    for number, to in enumerate(parties * 500)
+]
+offices = [{"name": name} for name in honest] + [{"name": "c", "tactic": "silent"}]
+_, *lists, _ = run({"offices": offices, "observers": observers, "moves": moves[::-1]}).split("\n\n")
+entries = [f"  {name}: 0 comments" for name in honest] + [f"  c: {FAULTY}"]
+entries += ["    not counted: 1 comment", '      "00000"', "    not counted: 1 comment", '      "00001"']
+assert [text.split("\n")[1:] for text in lists] == [entries] * len(parties)

@@ -26,6 +26,8 @@ Three of that example's five offices collude. Both honest offices and the clerk 
         "A new tram line"
       depot: silent, no batch in time
 
+A faulty sender's two batches are shown under its entry, in dictionary order by Unicode code point. If it announced more than two in time, every list shows the first two in that order. To agree on them, an office or observer accepts a further batch from a faulty sender, and sends it on, if it comes before one of the two that it holds.
+
 `--trace` also prints each chain that an honest office or an observer accepts or refuses. `--list NAME` prints only that observer's or honest office's list, after its own lines of any trace, and refuses a colluder's name or an unknown one. `--loss` is the percent of packets and acknowledgments that are lost (20 by default), `--tries` is how often a packet can be sent in a round (4), and `--seed` chooses the losses and the order of arrival (1). The exit code is 2 for a bad option or scenario, 3 if the output couldn't be written, and 141 if its reader stopped early, as `head` does.
 
 ## Scenarios
@@ -59,13 +61,14 @@ A scenario may have `"observers": ["clerk", "press"]`, and needs one for `whispe
 A move with `"late": true` arrives at the very end of its round, after the observers have passed things on. An office judges it as usual. An observer can only pass it on in the next round, so it needs one more endorser than the round's number.
 
 ### Time and memory
-Rounds, tries, offices and observers have no upper limit, and every round and try is played even if nothing happens in it. Every office relays every batch to every other, so the time grows with the cube of the number of offices, times the size of a batch. 500 offices with one comment each, or 100 with 1,000 each, take a few seconds, and twice as many offices take 20 to 40 seconds. An observer costs about twice as much as an office: 500 of each take 10 seconds. A packet that arrives again is read again, so a high `--loss` with many `--tries` is slower still. Memory grows with the cube too if many colluders reveal their batches at the last moment: about 300 MB for 500 offices, and 2.4 GB for 1,000.
+Rounds, tries, offices and observers have no upper limit, and every round and try is played even if nothing happens in it. Every office relays every batch to every other, so the time grows with the cube of the number of offices, times the size of a batch. 500 offices with one comment each, or 100 with 1,000 each, take a few seconds, and twice as many offices take 20 to 40 seconds. An observer costs about twice as much as an office: 500 of each take 10 seconds. A faulty sender costs as much as two honest ones, and can cost that again in each round in which it reveals batches that come earlier. 100 colluders who do so for 100 rounds, against 100 honest offices, take about 10 seconds and 300 MB. A packet that arrives again is read again, so a high `--loss` with many `--tries` is slower still. Memory grows with the cube too if many colluders reveal their batches at the last moment: about 300 MB for 500 offices, and 2.4 GB for 1,000.
 
 ## What's proved
 **From the file to the output.** Whenever the command runs a scenario and exits with 0, it has printed a list for each honest office and each observer in the file that it read, and for nobody else. With `--list`, it has printed just the named one's. For any number of offices and observers, any moves by the colluders, and any seed, loss and number of tries:
-- The lists have the same entries, one for each office.
+- The lists have the same entries, one for each office, down to the two batches under a faulty sender.
 - Every list has every honest office's batch under that office's name, with the file's comments in the file's order. So an honest office is never marked as having sent two.
 - A colluder is listed as faulty if the moves announce two of its batches in time, with its batch if they announce just one, and otherwise as silent. A move is in time if it goes to an honest office or an observer with at least as many names as the round's number, starting with the sender, all of them colluders' and none repeated. A late move needs one more name to be in time for an observer. The same comments in another order are another batch.
+- The two batches under a faulty sender are different, and the moves announce each in time. They're the first two such batches in dictionary order, and are printed in that order. The proof takes that order from Stet's `<`. That it goes by code point is only tested.
 - Each comment is printed in quotes on a line of its own, with no ASCII control character.
 
 **Reading a scenario.**
@@ -75,7 +78,7 @@ Rounds, tries, offices and observers have no upper limit, and every round and tr
 **In every run.**
 - Every batch that an office or observer lists for another sender, and each of a faulty sender's two, came by a chain that it accepted. One that accepts two different batches from a sender lists it as faulty.
 - Every accepted chain has at least as many distinct endorsers as the number of its round, starting with the sender, and all of them are offices. Each honest endorser had announced that batch itself, or accepted it from that sender in an earlier round.
-- An office accepts any such chain that's news to it, if the endorsements are genuine. So does an observer, except that a late chain needs one more endorser.
+- An office accepts any such chain if the endorsements are genuine, unless it holds that batch, or two of the sender's that come before it. So does an observer, except that a late chain needs one more endorser.
 - The simulated network delivers every packet within its round.
 
 **Where the proofs stop.** They're about runs that finish: they don't rule out a crash, or say how long a run takes. They're about this simulator, in which a registry stands in for signatures and the network never loses a packet's last try. They assume the claims of Stet's own library, such as its JSON reader's. No rule rests on a check at run time. Names are printed as they're written, so a colluder with a name that looks like an honest office's can make that office seem faulty.
@@ -86,7 +89,8 @@ Rounds, tries, offices and observers have no upper limit, and every round and tr
 - Which names count as printable, and that unknown fields are refused.
 - The heading, the trace and the network's counts. With `--trace`, the proof only says that the lists and the counts come last, or the one list with `--list`.
 - The order of a round's stages, and that an observer sends each office one packet in a round.
-- That a scenario with no observer or late move prints what it did before there were any.
+- That a scenario with no observer or late move has the trace and the counts that it had before there were any, if no sender announces three batches in time.
+- That an office relays at most two of a sender's batches in a round.
 - That different comments print as different text, and that unsafe characters beyond ASCII never reach the output. Two comments can still look alike, since invisible characters such as a zero-width space aren't escaped.
 - That the network really loses, repeats and reorders packets, at the given rate and within the limit on tries.
 - That a long chain takes little more memory each time that it arrives.

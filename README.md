@@ -67,31 +67,37 @@ Rounds, tries, offices and observers have no upper limit, and every round and tr
 **From the file to the output.** Whenever the command runs a scenario and exits with 0, it has printed a list for each honest office and each observer in the file that it read, and for nobody else. With `--list`, it has printed just the named one's. For any number of offices and observers, any moves by the colluders, and any seed, loss and number of tries:
 - The lists have the same entries, one for each office, down to the two batches under a faulty sender.
 - Every list has every honest office's batch under that office's name, with the file's comments in the file's order. So an honest office is never marked as having sent two.
-- A colluder is listed as faulty if the moves announce two of its batches in time, with its batch if they announce just one, and otherwise as silent. A move is in time if it goes to an honest office or an observer with at least as many names as the round's number, starting with the sender, all of them colluders' and none repeated. A late move needs one more name to be in time for an observer. The same comments in another order are another batch.
-- The two batches under a faulty sender are different, and the moves announce each in time. They're the first two such batches in dictionary order, and are printed in that order. The proof takes that order from Stet's `<`. That it goes by code point is only tested.
+- A colluder's entry depends on how many different batches it announces in time. With none it's silent, with one that batch is listed, and with two or more it's faulty. The same comments in another order are another batch.
+- The two batches under a faulty sender are different, and it announced each in time. Of all that it announced in time, they're the two that sort first, and are printed in that order. That the sorting is dictionary order, by code point, is only tested.
 - Each comment is printed in quotes on a line of its own, with no ASCII control character.
 
+A batch is announced *in time* if a move, from the file or from a tactic, sends it to an honest office or an observer with at least as many endorsers as the round's number. They have to start with the sender, and all be colluders, with none repeated. A late move needs one more endorser to be in time for an observer.
+
 **Reading a scenario.**
-- The offices, their comments, the observers, the rounds and the scripted moves are the file's. The only other moves are the tactics', each played with its own office's comments. Which moves a tactic makes is only tested.
+- The offices, their comments, the observers, the rounds and the scripted moves are the file's. The only other moves are the tactics'.
 - A file with the right fields and printable names is refused exactly when two offices or observers share a name, no office is honest, there are no more rounds than colluders, there are moves but no colluder, there's a `whisper` or `late_whisper` but no observer, or a move has an unknown name, an observer as its sender or an endorser, or a round that isn't played.
 
-**In every run.**
+**In every run.** A chain is a batch with its sender and its endorsers.
 - Every batch that an office or observer lists for another sender, and each of a faulty sender's two, came by a chain that it accepted. One that accepts two different batches from a sender lists it as faulty.
 - Every accepted chain has at least as many distinct endorsers as the number of its round, starting with the sender, and all of them are offices. Each honest endorser had announced that batch itself, or accepted it from that sender in an earlier round.
-- An office accepts any such chain if the endorsements are genuine, unless it holds that batch, or two of the sender's that come before it. So does an observer, except that a late chain needs one more endorser.
+- An office accepts any such chain if the endorsements are genuine, unless it already holds that batch, or two of the sender's that sort before it. So does an observer, except that a late chain needs one more endorser.
 - The simulated network delivers every packet within its round.
 
-**Where the proofs stop.** They're about runs that finish: they don't rule out a crash, or say how long a run takes. They're about this simulator, in which a registry stands in for signatures and the network never loses a packet's last try. They assume the claims of Stet's own library, such as its JSON reader's. No rule rests on a check at run time. Names are printed as they're written, so a colluder with a name that looks like an honest office's can make that office seem faulty.
+**Where the proofs stop.** They're about runs that finish: they don't rule out a crash, or say how long a run takes. They're about this simulator, in which a registry stands in for signatures and the network never loses a packet's last try. They assume the claims of Stet's own library, such as its JSON reader's. No rule rests on a check at run time.
+
+The proofs take a tactic's moves as given. Which moves it makes, and that they carry its office's comments, is only tested. So the table of tactics above is tested, and not proved.
+
+The proofs compare text exactly, and not by how it looks. A colluder with a name that looks like an honest office's can make that office seem faulty. The two batches under a faulty sender can look the same, since invisible characters such as a zero-width space aren't escaped.
 
 ## What's only tested
-- Which moves each tactic makes, and what the honest offices and observers see of them, round by round. So the table of tactics above is tested, and not proved.
+- Each tactic's moves, and what the honest offices and observers see of them, round by round.
 - That the command opens the file that it's given, and exits with 0 if it's a good one. The same goes for its options and their defaults, its other exit codes and its messages, and for `--list` not refusing a good name.
 - Which names count as printable, and that unknown fields are refused.
 - The heading, the trace and the network's counts. With `--trace`, the proof only says that the lists and the counts come last, or the one list with `--list`.
 - The order of a round's stages, and that an observer sends each office one packet in a round.
 - That a scenario with no observer or late move has the trace and the counts that it had before there were any, if no sender announces three batches in time.
 - That an office relays at most two of a sender's batches in a round.
-- That different comments print as different text, and that unsafe characters beyond ASCII never reach the output. Two comments can still look alike, since invisible characters such as a zero-width space aren't escaped.
+- That different comments print as different text, and that unsafe characters beyond ASCII never reach the output.
 - That the network really loses, repeats and reorders packets, at the given rate and within the limit on tries.
 - That a long chain takes little more memory each time that it arrives.
 

@@ -657,3 +657,72 @@ test "a refused chain's batch isn't shown" with scenarios {
     expect run_command("- --list clerk", input: source) == CommandResult { stdout }
   })
 }
+
+test "a sender of three batches is said to have announced more than two" with scenarios {
+  source = """
+    \{
+      "offices": [
+        \{"name": "north"},
+        \{"name": "east", "comments": ["Save the pool"], "tactic": "selfish"}
+      ],
+      "moves": [
+        \{"round": 1, "to": ["north"], "sender": "east", "comments": [], "endorsers": ["east"]},
+        \{"round": 1, "to": ["north"], "sender": "east", "comments": [""], "endorsers": ["east"]}
+      ]
+    }
+    """
+  stdout = """
+    Closing list of north
+      north: 0 comments
+      east: FAULTY, announced more than two batches
+        not counted: 0 comments
+        not counted: 1 comment
+          ""
+
+    """
+  with_tool(() => {
+    expect run_command("- --list north", input: source) == CommandResult { stdout }
+  })
+}
+
+test "a repeat of a batch, or one on a refused chain, isn't a third" with scenarios {
+  source = """
+    \{
+      "offices": [
+        \{"name": "north"},
+        \{"name": "south"},
+        \{"name": "east", "comments": ["no"], "tactic": "selfish"},
+        \{"name": "west", "tactic": "silent"}
+      ],
+      "observers": ["clerk"],
+      "rounds": 3,
+      "moves": [
+        \{"round": 1, "to": ["north"], "sender": "east", "comments": ["no", "never"],
+          "endorsers": ["east"]},
+        \{"round": 2, "to": ["south"], "sender": "east", "comments": ["no"],
+          "endorsers": ["east", "west"]},
+        \{"round": 2, "to": ["north"], "sender": "east", "comments": ["yes"], "endorsers": ["east"]},
+        \{"round": 2, "to": ["south"], "sender": "east", "comments": ["perhaps"],
+          "endorsers": ["east", "north"]},
+        \{"round": 2, "to": ["clerk"], "sender": "east", "comments": ["zebra"],
+          "endorsers": ["east", "west"], "late": true}
+      ]
+    }
+    """
+  stdout = """
+    Closing list of clerk (observer)
+      north: 0 comments
+      south: 0 comments
+      east: FAULTY, announced two batches
+        not counted: 1 comment
+          "no"
+        not counted: 2 comments
+          "no"
+          "never"
+      west: silent, no batch in time
+
+    """
+  with_tool(() => {
+    expect run_command("- --list clerk", input: source) == CommandResult { stdout }
+  })
+}

@@ -101,6 +101,15 @@ spec fn is_due(entry: Entry, sender: OfficeId, counts: fn(Announcement) -> Bool)
   }
 }
 
+// Whether a reader of the entry could tell that this batch was sent, or may have been.
+spec fn accounts_for(entry: Entry, batch: Batch) -> Bool {
+  match entry {
+    :silent => false
+    :batch(listed) => batch == listed
+    :faulty(first, second) => batch == first or batch == second
+  }
+}
+
 // Whether these are the lists that the spec calls for. Each honest office and observer has the
 // same one, with every honest office's batch, and the entry that each colluder's moves earn.
 pub spec fn Plan.calls_for(self, lists: [ClosingList?]) -> Bool {

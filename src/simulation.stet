@@ -180,6 +180,21 @@ pub fn run(plan: Plan, edit network: Network) -> Outcome {
     }
   }
 
+  // No list hides a batch. Whatever a colluder announced in time, its entry owns up to it.
+  claim if plan.can_agree() {
+    every id in 0..plan.party_count() {
+      every sender in 0..plan.roles.size {
+        if result.lists[id] is some(list) and plan.roles[sender] is :colluder {
+          every batch: Batch {
+            if is_announced(plan, Announcement { sender, batch }, plan.rounds) {
+              accounts_for(list[sender], batch)
+            }
+          }
+        }
+      }
+    }
+  }
+
   var city = City.new(plan.roles, plan.observer_count)
   while city.round < plan.rounds {
     invariant city.is_cast_for(plan) and city.is_settled() and city.round <= plan.rounds

@@ -1,7 +1,7 @@
 # Notes
 
 ## Open questions
-- Which two batches should be shown for a sender who announces three or more? The ticket doesn't say, and the first two to arrive differ from office to office, which would break rule 1. So every list shows the first two in dictionary order. To agree on those, offices and observers have to pass on some batches from a sender that's already faulty, which can change such a run's trace and network counts.
+None.
 
 ## Rules that must always hold
 1. Honest offices and observers all finish with the same entries, down to the two batches under a faulty sender, whatever the colluders send, to whom, and how late.
@@ -12,6 +12,7 @@
 6. Nobody can endorse in an honest office's name, or move its endorsement to another batch or sender.
 7. An observer has no batch and no entry, endorses nothing, and doesn't know who colludes.
 8. Observers, late moves and `--list` change nothing that's printed for a run that doesn't use them, down to the trace's order and the network's counts.
+9. A list says "more than two" exactly when the sender announced three or more different batches in time, whoever was told and however late. A repeat, or a batch that only came by a refused chain, isn't a third.
 
 ## Other rules
 - A list is in the order of the scenario's offices, and a batch keeps its comments in order. Two batches are the same only if they have the same comments in the same order.
@@ -20,7 +21,7 @@
 - An endorsement covers the sender and the batch, and not its place in a chain, so colluders may reorder or shorten a chain.
 - Colluders can use an honest endorsement in the round in which it's made. So a `frame` whose comments are the same as its victim's, as when neither has any, forges nothing and isn't refused.
 - A faulty sender's entry shows the first two, in dictionary order, of all the batches that it announced in time. Comments are compared in turn, by Unicode code point and before any escaping. A comment or a batch that's just the start of another comes first.
-- An office or observer holds at most two batches from a sender. It accepts another only if that comes before one of them, and then drops the last. A dropped batch that's still waiting to be relayed or passed on isn't sent.
+- An office or observer holds at most three batches from a sender. It accepts another only if that comes before one of the first two, and then drops the last. A dropped batch that's still waiting to be relayed or passed on isn't sent.
 - An office or observer ignores a batch that it already holds, and every chain that it doesn't accept from a sender that it has marked as faulty. The trace leaves those out, but shows a refused chain each time that it arrives.
 - A colluder's batch is listed like anyone else's if it's the only one that arrives in time. Forging a chain marks nobody, since it's no evidence of who made it.
 - A sender whom nobody heard in time is silent, and not faulty.

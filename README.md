@@ -26,7 +26,7 @@ Three of that example's five offices collude. Both honest offices and the clerk 
         "A new tram line"
       depot: silent, no batch in time
 
-A faulty sender's two batches are shown under its entry, in dictionary order by Unicode code point. If it announced more than two in time, every list shows the first two in that order. To agree on them, an office or observer accepts a further batch from a faulty sender, and sends it on, if it comes before one of the two that it holds.
+A faulty sender's two batches are shown under its entry, in dictionary order by Unicode code point. If it announced three or more in time, every list says `FAULTY, announced more than two batches`, and shows the first two in that order. To agree on that, an office or observer accepts a third batch from a faulty sender and sends it on, and does the same with any further one that comes before either of its first two.
 
 `--trace` also prints each chain that an honest office or an observer accepts or refuses. `--list NAME` prints only that observer's or honest office's list, after its own lines of any trace, and refuses a colluder's name or an unknown one. `--loss` is the percent of packets and acknowledgments that are lost (20 by default), `--tries` is how often a packet can be sent in a round (4), and `--seed` chooses the losses and the order of arrival (1). The exit code is 2 for a bad option or scenario, 3 if the output couldn't be written, and 141 if its reader stopped early, as `head` does.
 
@@ -67,7 +67,7 @@ Rounds, tries, offices and observers have no upper limit, and every round and tr
 **From the file to the output.** Whenever the command runs a scenario and exits with 0, it has printed a list for each honest office and each observer in the file that it read, and for nobody else. With `--list`, it has printed just the named one's. For any number of offices and observers, any moves by the colluders, and any seed, loss and number of tries:
 - The lists have the same entries, one for each office, down to the two batches under a faulty sender.
 - Every list has every honest office's batch under that office's name, with the file's comments in the file's order. So an honest office is never marked as having sent two.
-- A colluder's entry depends on how many different batches it announces in time. With none it's silent, with one that batch is listed, and with two or more it's faulty. The same comments in another order are another batch.
+- A colluder's entry depends on how many different batches it announces in time. With none it's silent, with one that batch is listed, and with two or more it's faulty. Its line says "more than two" exactly when there are three or more. The same comments in another order are another batch.
 - The two batches under a faulty sender are different, and it announced each in time. Of all that it announced in time, they're the two that sort first, and are printed in that order. That the sorting is dictionary order, by code point, is only tested.
 - Each comment is printed in quotes on a line of its own, with no ASCII control character.
 
@@ -80,7 +80,7 @@ A batch is announced *in time* if a move, from the file or from a tactic, sends 
 **In every run.** A chain is a batch with its sender and its endorsers.
 - Every batch that an office or observer lists for another sender, and each of a faulty sender's two, came by a chain that it accepted. One that accepts two different batches from a sender lists it as faulty.
 - Every accepted chain has at least as many distinct endorsers as the number of its round, starting with the sender, and all of them are offices. Each honest endorser had announced that batch itself, or accepted it from that sender in an earlier round.
-- An office accepts any such chain if the endorsements are genuine, unless it already holds that batch, or two of the sender's that sort before it. So does an observer, except that a late chain needs one more endorser.
+- An office accepts any such chain if the endorsements are genuine, unless it already holds that batch, or three of the sender's, of which two sort before it. So does an observer, except that a late chain needs one more endorser.
 - The simulated network delivers every packet within its round.
 
 **Where the proofs stop.** They're about runs that finish: they don't rule out a crash, or say how long a run takes. They're about this simulator, in which a registry stands in for signatures and the network never loses a packet's last try. They assume the claims of Stet's own library, such as its JSON reader's. No rule rests on a check at run time.
@@ -96,7 +96,7 @@ The proofs compare text exactly, and not by how it looks. A colluder with a name
 - The heading, the trace and the network's counts. With `--trace`, the proof only says that the lists and the counts come last, or the one list with `--list`.
 - The order of a round's stages, and that an observer sends each office one packet in a round.
 - That a scenario with no observer or late move has the trace and the counts that it had before there were any, if no sender announces three batches in time.
-- That an office relays at most two of a sender's batches in a round.
+- That an office relays at most three of a sender's batches in a round.
 - That different comments print as different text, and that unsafe characters beyond ASCII never reach the output.
 - That the network really loses, repeats and reorders packets, at the given rate and within the limit on tries.
 - That a long chain takes little more memory each time that it arrives.

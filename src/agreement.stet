@@ -237,12 +237,13 @@ proof fn office_informs_all(city: City, from: OfficeId, announcement: Announceme
   require is_informed(city.offices[from], announcement)
   claim city.all_are_informed(announcement)
 
-  // If it holds this one, that has spread. If it holds two that come before it, those have.
+  // If it holds this one, that has spread. If it holds three others, those have.
   news_has_spread(city, from, announcement)
   if city.offices[from] is some(office)
-      and office.ledger.heard.get(announcement.sender) is some(:two(first, second)) {
+      and office.ledger.heard.get(announcement.sender) is some(:three(first, second, third)) {
     news_has_spread(city, from, Announcement { ..announcement, batch: first })
     news_has_spread(city, from, Announcement { ..announcement, batch: second })
+    news_has_spread(city, from, Announcement { ..announcement, batch: third })
   }
 }
 
@@ -273,12 +274,14 @@ proof fn party_informs_all(city: City, from: Int, announcement: Announcement) {
     if from < city.roles.size {
       office_informs_all(city, from, announcement)
     } else {
-      // As with an office, it holds either this batch or two others, and what it holds has spread.
+      // As with an office, it holds either this batch or three others, and what it holds has
+      // spread.
       spec at = from - city.roles.size
       observed_news_has_spread(city, at, announcement)
-      if ledger.heard.get(announcement.sender) is some(:two(first, second)) {
+      if ledger.heard.get(announcement.sender) is some(:three(first, second, third)) {
         observed_news_has_spread(city, at, Announcement { ..announcement, batch: first })
         observed_news_has_spread(city, at, Announcement { ..announcement, batch: second })
+        observed_news_has_spread(city, at, Announcement { ..announcement, batch: third })
       }
     }
   }

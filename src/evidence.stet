@@ -85,18 +85,22 @@ spec fn is_announced(plan: Plan, announcement: Announcement, rounds: Int) -> Boo
 }
 
 // Whether this is the entry that's due to a sender: silent if none of its batches counts, the batch
-// if just one does, and otherwise faulty, with the first two that count in dictionary order.
+// if just one does, and otherwise faulty, with the first two that count in dictionary order, and
+// whether any other does.
 spec fn is_due(entry: Entry, sender: OfficeId, counts: fn(Announcement) -> Bool) -> Bool {
   match entry {
     :silent => every batch: Batch { not counts(Announcement { sender, batch }) }
     :batch(listed) => every batch: Batch {
       counts(Announcement { sender, batch }) == (batch == listed)
     }
-    :faulty(first, second) => first < second
+    :faulty(first, second, has_more) => first < second
       and counts(Announcement { sender, batch: first })
       and counts(Announcement { sender, batch: second })
       and every batch: Batch {
         if counts(Announcement { sender, batch }) { batch == first or second <= batch }
+      }
+      and has_more == any batch: Batch {
+        counts(Announcement { sender, batch }) and batch != first and batch != second
       }
   }
 }
@@ -106,7 +110,7 @@ spec fn accounts_for(entry: Entry, batch: Batch) -> Bool {
   match entry {
     :silent => false
     :batch(listed) => batch == listed
-    :faulty(first, second) => batch == first or batch == second
+    :faulty(first, second, has_more) => batch == first or batch == second or has_more
   }
 }
 

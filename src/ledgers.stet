@@ -3,44 +3,53 @@ import ./chains { Announcement, Batch, Chain, Flaw, OfficeId, Registry }
 
 // The batches that are held from one sender. Two different ones settle that the sender is faulty.
 // If there are more, which two arrive first differs from party to party, so each keeps the first
-// two in dictionary order instead.
-pub type Heard = one(Batch) | two(Batch, Batch)
+// two in dictionary order instead. It also keeps a third, to show the others that there were more.
+// Any third will do, so they needn't agree on it.
+pub type Heard = one(Batch) | two(Batch, Batch) | three(Batch, Batch, Batch)
 
-// What a closing list says about one sender. A faulty one's batches are in dictionary order.
-pub type Entry = batch(Batch) | silent | faulty(Batch, Batch)
+// What a closing list says about one sender. A faulty one's batches are in dictionary order, and
+// `has_more` is whether it announced any besides those two.
+pub type Entry = batch(Batch) | silent | faulty(first: Batch, second: Batch, has_more: Bool)
 
 pub type Response = accepted | ignored | refused(Flaw)
 
 pub type Ledger { pub readonly heard: Map<OfficeId, Heard> }
-  // A sender is only marked for two batches that differ, and they're kept in order.
+  // A sender is only marked for batches that differ, and they're kept in order.
   claim every sender: OfficeId {
-    if @heard.get(sender) is some(:two(first, second)) { first < second }
+    match @heard.get(sender) {
+      none | some(:one(_)) => true
+      some(:two(first, second)) => first < second
+      some(:three(first, second, third)) => first < second < third
+    }
   }
 
 // Whether this announcement has been accepted, and not dropped since.
 pub fn Ledger.holds(self, announcement: Announcement) -> Bool {
+  batch = announcement.batch
   match @heard.get(announcement.sender) {
     none => false
-    some(:one(batch)) => batch == announcement.batch
-    some(:two(first, second)) => first == announcement.batch or second == announcement.batch
+    some(:one(only)) => batch == only
+    some(:two(first, second)) => batch == first or batch == second
+    some(:three(first, second, third)) => batch == first or batch == second or batch == third
   }
 }
 
-// Whether this announcement is held, or has no need to be, since two that come before it are.
+// Whether this announcement is held, or has no need to be, since three are, and two come before it.
 pub spec fn Ledger.is_informed(self, announcement: Announcement) -> Bool {
   @holds(announcement)
-    or (@heard.get(announcement.sender) is some(:two(_, second)) and second < announcement.batch)
+    or (@heard.get(announcement.sender) is some(:three(_, second, _))
+      and second < announcement.batch)
 }
 
-// Whether the announcement is held only if it was accepted, and is still held if it was, unless two
-// come before it.
+// Whether the announcement is held only if it was accepted, and is still held if it was, unless it
+// has no need to be.
 pub spec fn Ledger.reflects(self, announcement: Announcement, was_accepted: Bool) -> Bool {
   if was_accepted { @is_informed(announcement) } else { not @holds(announcement) }
 }
 
 // Whether this is `earlier` after it has judged the chain. A batch that's first heard is accepted
-// exactly when its chain is valid. Nothing else is added, and a batch is only dropped for two that
-// come before it.
+// exactly when its chain is valid. Nothing else is added, and a batch is only dropped when it has
+// no need to be held.
 pub spec fn Ledger.has_judged(
   self,
   earlier: Ledger,
@@ -84,7 +93,8 @@ fn Ledger.is_news(self, announcement: Announcement) -> Bool {
   match @heard.get(announcement.sender) {
     none => true
     some(:one(only)) => batch != only
-    some(:two(first, second)) => batch != first and batch != second and batch < second
+    some(:two(first, second)) => batch != first and batch != second
+    some(:three(first, second, _)) => batch != first and batch != second and batch < second
   }
 }
 
@@ -98,12 +108,17 @@ pub fn Ledger.judge(edit self, chain: Chain, round: Int, registry: Registry) -> 
   Announcement { sender, batch } = chain.announcement
   if chain.flaw(round, registry) is some(flaw) {
     // Once a sender is marked, its bad chains aren't worth reporting.
-    return if @heard.get(sender) is some(:two(_, _)) { :ignored } else { :refused(flaw) }
+    return if @heard.get(sender) is none | some(:one(_)) { :refused(flaw) } else { :ignored }
   }
 
   @heard[sender] = match @heard.get(sender) {
     none => :one(batch)
-    some(:one(kept) | :two(kept, _)) => :two(min(kept, batch), max(kept, batch))
+    some(:one(only)) => :two(min(only, batch), max(only, batch))
+    some(:two(first, second) | :three(first, second, _)) => if batch < second {
+      :three(min(first, batch), max(first, batch), second)
+    } else {
+      :three(first, second, batch)
+    }
   }
 
   :accepted
@@ -111,7 +126,7 @@ pub fn Ledger.judge(edit self, chain: Chain, round: Int, registry: Registry) -> 
 
 pub fn Ledger.entry(self, sender: OfficeId) -> Entry {
   // A sender is faulty exactly when two different batches of that sender's are held.
-  claim (result is :faulty(_, _)) == any first: Batch, second: Batch {
+  claim (result is :faulty(_, _, _)) == any first: Batch, second: Batch {
     first != second
       and @holds(Announcement { sender, batch: first })
       and @holds(Announcement { sender, batch: second })
@@ -120,7 +135,8 @@ pub fn Ledger.entry(self, sender: OfficeId) -> Entry {
   match @heard.get(sender) {
     none => :silent
     some(:one(batch)) => :batch(batch)
-    some(:two(first, second)) => :faulty(first, second)
+    some(:two(first, second)) => :faulty(first, second, has_more: false)
+    some(:three(first, second, _)) => :faulty(first, second, has_more: true)
   }
 }
 
@@ -141,7 +157,23 @@ pub proof fn entries_match(one: Ledger, other: Ledger, sender: OfficeId) {
 
   claim one.entry(sender) == other.entry(sender)
 
-  prove if one.heard.get(sender) is some(:one(batch) | :two(batch, _)) {
-    one.holds(Announcement { sender, batch })
+  has_heard_each(one, other, sender)
+  has_heard_each(other, one, sender)
+}
+
+// Names each of the sender's batches that `other` holds, for the prover to compare.
+proof fn has_heard_each(ledger: Ledger, other: Ledger, sender: OfficeId) {
+  require every announcement: Announcement {
+    if other.holds(announcement) { ledger.is_informed(announcement) }
+  }
+
+  claim match other.heard.get(sender) {
+    none => true
+    some(:one(batch)) => ledger.is_informed(Announcement { sender, batch })
+    some(:two(first, second)) => ledger.is_informed(Announcement { sender, batch: first })
+      and ledger.is_informed(Announcement { sender, batch: second })
+    some(:three(first, second, third)) => ledger.is_informed(Announcement { sender, batch: first })
+      and ledger.is_informed(Announcement { sender, batch: second })
+      and ledger.is_informed(Announcement { sender, batch: third })
   }
 }

@@ -74,8 +74,8 @@ fn textbook_lists(draft: Draft) -> Text {
       text.add("  {names[sender]}: ")
       match entry {
         :silent => text.add("silent, no batch in time\n")
-        :faulty(first, second) => {
-          text.add("FAULTY, announced two batches\n")
+        :faulty(first, second, has_more) => {
+          text.add("FAULTY, announced {if has_more { "more than " } else { "" }}two batches\n")
           for batch in [first, second] {
             text.add("    not counted: {textbook_batch(batch.value, indent: 6)}")
           }

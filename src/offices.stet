@@ -60,7 +60,7 @@ pub fn Office.new(id: OfficeId, batch: Batch) -> Office {
 }
 
 // Endorses what was accepted in the round before and is still held, and returns the chains to send
-// to every other office. So a sender can't make it relay more than two batches in a round.
+// to every other office. So a sender can't make it relay more than three batches in a round.
 pub fn Office.start_round(edit self, edit registry: Registry) -> List<Chain> {
   claim @id == old @id and @round == old @round + 1 and identical(@ledger, old @ledger)
 

@@ -1,9 +1,9 @@
 import ./fixtures { announcement, batch, chain }
 
-// Offices 1, 2 and 3 have endorsed each of three batches as office 1's.
+// Offices 1, 2 and 3 have endorsed each of four batches as office 1's.
 fn new_registry() -> Registry {
   var registry = Registry.new()
-  for comment in ["a", "b", "c"] {
+  for comment in ["a", "b", "c", "d"] {
     for office in 1..=3 { registry.endorse(office, announcement(1, comment)) }
   }
 
@@ -44,37 +44,44 @@ test "a batch that comes too late is refused, until it has enough endorsers" {
   expect office.receive(chain(1, "a", [1, 2, 3]), registry) == :accepted
 }
 
-test "a second batch marks its sender as faulty and is relayed, and a third that follows isn't" {
+test "a second and a third batch mark their sender and are relayed, and a fourth after them isn't" {
   var registry = new_registry(), office = office_in_round(1, edit registry)
   expect office.receive(chain(1, "a", [1]), registry) == :accepted
   expect office.receive(chain(1, "b", [1]), registry) == :accepted
-  expect office.receive(chain(1, "c", [1]), registry) == :ignored
-  expect office.ledger.entry(1) == :faulty(batch("a"), batch("b"))
-  expect office.start_round(edit registry) == [chain(1, "a", [1, 0]), chain(1, "b", [1, 0])]
+  expect office.ledger.entry(1) == :faulty(batch("a"), batch("b"), has_more: false)
+
+  (third, fourth) = each(("c", "d"), ("d", "c"))
+  expect office.receive(chain(1, third, [1]), registry) == :accepted
+  expect office.receive(chain(1, fourth, [1]), registry) == :ignored
+  expect office.ledger.entry(1) == :faulty(batch("a"), batch("b"), has_more: true)
+  expect office.start_round(edit registry)
+    == [chain(1, "a", [1, 0]), chain(1, "b", [1, 0]), chain(1, third, [1, 0])]
 }
 
 test "a forged second batch doesn't mark its sender" {
   var registry = new_registry(), office = office_in_round(1, edit registry)
   expect office.receive(chain(1, "a", [1]), registry) == :accepted
-  expect office.receive(chain(1, "d", [1]), registry) == :refused(:forged)
+  expect office.receive(chain(1, "e", [1]), registry) == :refused(:forged)
   expect office.ledger.entry(1) == :batch(batch("a"))
 }
 
-test "a third batch is relayed if it comes before either of the two, and the last is dropped" {
-  (held, third) = each(("a", "b"), ("b", "a"))
+test "a fourth batch is relayed if it comes before either of the first two" {
+  (held, fourth) = each(("a", "b"), ("b", "a"))
   var registry = new_registry(), office = office_in_round(1, edit registry)
-  for comment in ["c", held] { _ = office.receive(chain(1, comment, [1]), registry) }
+  for comment in ["d", "c", held] { _ = office.receive(chain(1, comment, [1]), registry) }
   _ = office.start_round(edit registry)
 
-  expect office.receive(chain(1, third, [1, 2]), registry) == :accepted
-  expect office.receive(chain(1, "c", [1, 2]), registry) == :ignored
-  expect office.ledger.entry(1) == :faulty(batch("a"), batch("b"))
-  expect office.start_round(edit registry) == [chain(1, third, [1, 2, 0])]
+  expect office.receive(chain(1, fourth, [1, 2]), registry) == :accepted
+  expect office.receive(chain(1, each("c", "d"), [1, 2]), registry) == :ignored
+  expect office.ledger.entry(1) == :faulty(batch("a"), batch("b"), has_more: true)
+  expect office.start_round(edit registry) == [chain(1, fourth, [1, 2, 0])]
 }
 
 test "a bad chain from a faulty sender is ignored, even if its batch would come first" {
   var registry = new_registry(), office = office_in_round(2, edit registry)
   for comment in ["b", "c"] { _ = office.receive(chain(1, comment, [1, 2]), registry) }
+  has_more = each(false, true)
+  if has_more { _ = office.receive(chain(1, "d", [1, 2]), registry) }
   for bad in [
     chain(1, "a", [1]),
     chain(1, "a", [2, 1]),
@@ -84,15 +91,16 @@ test "a bad chain from a faulty sender is ignored, even if its batch would come 
     expect office.receive(bad, registry) == :ignored
   }
 
-  expect office.ledger.entry(1) == :faulty(batch("b"), batch("c"))
+  expect office.ledger.entry(1) == :faulty(batch("b"), batch("c"), has_more)
 }
 
 test "a batch that's dropped before the next round is neither endorsed nor relayed" {
   var registry = new_registry(), office = office_in_round(1, edit registry)
-  for comment in ["c", "b", "a"] {
+  for comment in ["d", "c", "b", "a"] {
     expect office.receive(chain(1, comment, [1]), registry) == :accepted
   }
 
-  expect office.start_round(edit registry) == [chain(1, "b", [1, 0]), chain(1, "a", [1, 0])]
-  expect not registry.has(0, announcement(1, "c"))
+  expect office.start_round(edit registry)
+    == [chain(1, "c", [1, 0]), chain(1, "b", [1, 0]), chain(1, "a", [1, 0])]
+  expect not registry.has(0, announcement(1, "d"))
 }

@@ -47,8 +47,10 @@ fn describe(entry: Entry) -> Text {
 
   match entry {
     :silent => "silent, no batch in time\n"
-    :faulty(first, second) =>
-      "FAULTY, announced two batches\n" + not_counted(first) + not_counted(second)
+    :faulty(first, second, has_more) => {
+      count = if has_more { "more than two" } else { "two" }
+      "FAULTY, announced {count} batches\n" + not_counted(first) + not_counted(second)
+    }
     :batch(batch) => describe_batch(batch, indent: "    ")
   }
 }

@@ -145,7 +145,8 @@ pub fn run(plan: Plan, edit network: Network) -> Outcome {
   }
 
   // A party lists a batch if it accepted that one alone from the sender, marks a sender as silent
-  // if it accepted none, and otherwise as faulty, with the first two in dictionary order.
+  // if it accepted none, and otherwise as faulty, with the first two in dictionary order, and
+  // whether it accepted more.
   claim every id in 0..plan.party_count() {
     every sender in 0..plan.roles.size {
       if result.lists[id] is some(list) {
@@ -156,7 +157,8 @@ pub fn run(plan: Plan, edit network: Network) -> Outcome {
 
   // A colluder's entry depends on the plan alone. It's faulty in every list exactly when the moves
   // announce two of its batches in time, even to different parties, and the two that are shown are
-  // the first of those in dictionary order.
+  // the first of those in dictionary order. It's said to have more exactly when they announce
+  // three.
   claim if plan.can_agree() {
     every id in 0..plan.party_count() {
       every sender in 0..plan.roles.size {
@@ -171,7 +173,7 @@ pub fn run(plan: Plan, edit network: Network) -> Outcome {
   // two different batches that it really announced in time.
   claim every id in 0..plan.party_count() {
     every sender in 0..plan.roles.size {
-      if result.lists[id] is some(list) and list[sender] is :faulty(first, second) {
+      if result.lists[id] is some(list) and list[sender] is :faulty(first, second, _) {
         plan.roles[sender] is :colluder
           and first != second
           and is_announced(plan, Announcement { sender, batch: first }, plan.rounds)

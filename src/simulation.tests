@@ -4,7 +4,10 @@ import ./textbook { model }
 
 fn honest(comment: Str) -> Role { :honest(batch(comment)) }
 fn listed(comment: Str) -> Entry { :batch(batch(comment)) }
-fn faulty(first: Str, second: Str) -> Entry { :faulty(batch(first), batch(second)) }
+
+fn faulty(first: Str, second: Str, has_more: Bool = false) -> Entry {
+  :faulty(batch(first), batch(second), has_more)
+}
 
 // Offices 0 and 1 are honest, and 2, 3 and 4 collude. Returns the two honest lists.
 fn outnumbered(moves: [Move], rounds: Size = 4) -> List<ClosingList> {
@@ -43,13 +46,13 @@ test "two batches are the same only if they have the same comments in the same o
   earlier: List<List<Str>> = [["x", "y"], ["y"], ["y", "X"], []]
   for other in earlier {
     expect outnumbered([first, announce(other, to: 1)])
-      == both_with(:faulty(batch_of(other), batch_of(["y", "x"])))
+      == both_with(:faulty(batch_of(other), batch_of(["y", "x"]), has_more: false))
   }
 
   later: List<List<Str>> = [["y", "x", "x"], ["yx"]]
   for other in later {
     expect outnumbered([first, announce(other, to: 1)])
-      == both_with(:faulty(batch_of(["y", "x"]), batch_of(other)))
+      == both_with(:faulty(batch_of(["y", "x"]), batch_of(other), has_more: false))
   }
 }
 
@@ -80,7 +83,7 @@ test "a faulty sender's batches are ordered by code point, and not as they're pr
   at = each(1..ascending.size)
   first = ascending[each(0..at)]
   expect outnumbered([announce(first, to: 0), announce(ascending[at], to: 1)])
-    == both_with(:faulty(batch_of(first), batch_of(ascending[at])))
+    == both_with(:faulty(batch_of(first), batch_of(ascending[at]), has_more: false))
 }
 
 test "a batch revealed to one office at the last moment reaches the other" {
@@ -141,10 +144,11 @@ test "every list has the same two batches when each party is told a different pa
     chain: chain(2, comment, [2]),
   }))
 
-  expect observed(moves) == all_with(faulty("a", "b"))
+  expect observed(moves) == all_with(faulty("a", "b", has_more: true))
 }
 
-test "a third batch that comes first is in every list if it's in time, and otherwise in none" {
+test "a third batch counts in every list if it's in time, and otherwise in none" {
+  (third, first, second) = each(("x", "x", "y"), ("yy", "y", "yy"), ("zz", "y", "z"))
   (to, is_late, last_chance) = each(
     (PartyId(0), false, 3),
     (PartyId(0), true, 3),
@@ -155,8 +159,11 @@ test "a third batch that comes first is in every list if it's in time, and other
   expect observed([
     Move { round: 1, to: [0, 1], chain: chain(2, "y", [2]) },
     Move { round: 1, to: [0, 1], chain: chain(2, "z", [2]) },
-    Move { round, to: [to], chain: chain(2, "x", [2, 3, 4]), is_late },
-  ]) == all_with(if round <= last_chance { faulty("x", "y") } else { faulty("y", "z") })
+    Move { round, to: [to], chain: chain(2, third, [2, 3, 4]), is_late },
+  ])
+    == all_with(
+      if round <= last_chance { faulty(first, second, has_more: true) } else { faulty("y", "z") }
+    )
 }
 
 test "a late move counts with an office as usual, and with an observer only a round earlier" {

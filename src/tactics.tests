@@ -12,7 +12,7 @@ fn roles() -> List<Role> {
 table entry_after(tactic: Tactic) -> Entry {
   :silent or :too_late or :frame or :late_whisper => :silent
   :selfish or :last_moment or :whisper            => :batch(batch("x"))
-  :two_faced or :double_cross                     => :faulty(batch("x"), batch_of(["x", "(second version)"]))
+  :two_faced or :double_cross                     => :faulty(batch("x"), batch_of(["x", "(second version)"]), has_more: false)
 }
 
 test "each mix of tactics ends as it should, in the fewest rounds allowed" {

@@ -83,7 +83,7 @@ fn entry(take batches: List<Batch>) -> Entry {
   match batches[..] {
     [] => :silent
     [only] => :batch(only)
-    [first, second, ..] => :faulty(first, second)
+    [first, second, ..] => :faulty(first, second, has_more: batches.size >= 3)
   }
 }
 

@@ -25,12 +25,20 @@ pub spec fn shown_list(owner: Int, list: [Entry], names: [Text]) -> [u8] {
 spec fn shown_entry(entry: Entry) -> [u8] {
   match entry {
     :silent => "silent, no batch in time\n".bytes
-    :faulty(first, second) => "FAULTY, announced two batches\n".bytes
+    :faulty(first, second, has_more) => shown_charge(has_more)
       + "    not counted: ".bytes
       + shown_batch(first, "      ")
       + "    not counted: ".bytes
       + shown_batch(second, "      ")
     :batch(batch) => shown_batch(batch, "    ")
+  }
+}
+
+spec fn shown_charge(has_more: Bool) -> [u8] {
+  if has_more {
+    "FAULTY, announced more than two batches\n".bytes
+  } else {
+    "FAULTY, announced two batches\n".bytes
   }
 }
 

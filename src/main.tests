@@ -726,3 +726,110 @@ test "a repeat of a batch, or one on a refused chain, isn't a third" with scenar
     expect run_command("- --list clerk", input: source) == CommandResult { stdout }
   })
 }
+
+test "two batches that look the same are followed by where they differ" with scenarios {
+  source = """
+    \{
+      "offices": [
+        \{"name": "north"},
+        \{"name": "east", "comments": ["Save the pool"], "tactic": "selfish"}
+      ],
+      "moves": [
+        \{"round": 1, "to": ["north"], "sender": "east", "comments": ["Save the pool\\u200b"],
+          "endorsers": ["east"]}
+      ]
+    }
+    """
+  stdout = """
+    Closing list of north
+      north: 0 comments
+      east: FAULTY, announced two batches
+        not counted: 1 comment
+          "Save the pool"
+        not counted: 1 comment
+          "Save the pool\u{200b}"
+        first difference: character 14 of comment 1 (end against U+200B)
+
+    """
+  with_tool(() => {
+    expect run_command("- --list north", input: source) == CommandResult { stdout }
+  })
+}
+
+test "a difference is counted in code points, and not in bytes or as it's seen" with scenarios {
+  source = """
+    \{
+      "offices": [
+        \{"name": "north"},
+        \{"name": "east", "comments": ["Later buses", "\\ud83d\\ude8c caf\\u00e9"], "tactic": "selfish"},
+        \{"name": "west", "comments": ["Go \\ud83d\\ude8c"], "tactic": "selfish"}
+      ],
+      "moves": [
+        \{"round": 1, "to": ["north"], "sender": "east",
+          "comments": ["Later buses", "\\ud83d\\ude8c cafe\\u0301"], "endorsers": ["east"]},
+        \{"round": 1, "to": ["north"], "sender": "west", "comments": ["Go \\ud83d\\ude8d"],
+          "endorsers": ["west"]}
+      ]
+    }
+    """
+  stdout = """
+    Closing list of north
+      north: 0 comments
+      east: FAULTY, announced two batches
+        not counted: 2 comments
+          "Later buses"
+          "🚌 cafe\u{301}"
+        not counted: 2 comments
+          "Later buses"
+          "🚌 caf\u{e9}"
+        first difference: character 6 of comment 2 (U+0065 against U+00E9)
+      west: FAULTY, announced two batches
+        not counted: 1 comment
+          "Go 🚌"
+        not counted: 1 comment
+          "Go 🚍"
+        first difference: character 4 of comment 1 (U+1F68C against U+1F68D)
+
+    """
+  with_tool(() => {
+    expect run_command("- --list north", input: source) == CommandResult { stdout }
+  })
+}
+
+test "a third batch that only an observer is told counts in an office's list" with scenarios {
+  source = """
+    \{
+      "offices": [
+        \{"name": "north"},
+        \{"name": "south"},
+        \{"name": "east", "comments": ["no"], "tactic": "selfish"},
+        \{"name": "west", "tactic": "silent"}
+      ],
+      "observers": ["clerk"],
+      "rounds": 3,
+      "moves": [
+        \{"round": 1, "to": ["north", "south", "clerk"], "sender": "east", "comments": ["maybe"],
+          "endorsers": ["east"]},
+        \{"round": 2, "to": ["clerk"], "sender": "east", "comments": ["yes"],
+          "endorsers": ["east", "west"]}
+      ]
+    }
+    """
+  stdout = """
+    Closing list of south
+      north: 0 comments
+      south: 0 comments
+      east: FAULTY, announced more than two batches
+        not counted: 1 comment
+          "maybe"
+        not counted: 1 comment
+          "no"
+        first difference: character 1 of comment 1 (U+006D against U+006E)
+      west: silent, no batch in time
+
+    """
+  with_tool(() => {
+    expect run_command("- --list south --loss 60 --seed 3", input: source)
+      == CommandResult { stdout }
+  })
+}

@@ -1,6 +1,7 @@
 // Words the result of a simulation for a person to read.
 part wording
 
+import unicode
 import ./chains { Batch }
 import ./ledgers { Entry }
 import ./network { Traffic }

@@ -30,6 +30,7 @@ spec fn shown_entry(entry: Entry) -> [u8] {
       + shown_batch(first, "      ")
       + "    not counted: ".bytes
       + shown_batch(second, "      ")
+      + shown_difference(first, second)
     :batch(batch) => shown_batch(batch, "    ")
   }
 }
@@ -39,6 +40,50 @@ spec fn shown_charge(has_more: Bool) -> [u8] {
     "FAULTY, announced more than two batches\n".bytes
   } else {
     "FAULTY, announced two batches\n".bytes
+  }
+}
+
+// The first comment in which two batches differ, and the first code point in which those do.
+spec fn shown_difference(first: Batch, second: Batch) -> [u8] {
+  // However alike two different batches look, they have different counts or this line.
+  claim (result.size > 0) == (first != second and first.size == second.size)
+
+  if first.size != second.size { return [] }
+  comment = range_list(0, first.size).find_where(at => first[at] != second[at]) else return []
+  proof chars_differ(first[comment], second[comment])
+  one = utf8_chars(first[comment])
+  other = utf8_chars(second[comment])
+  character =
+    range_list(0, one.size + 1).find_where(at => one.get(at) != other.get(at)) else return []
+
+  "    first difference: character ".bytes
+    + decimal_with_commas(character + 1)
+    + " of comment ".bytes
+    + decimal_with_commas(comment + 1)
+    + " (".bytes
+    + shown_code(one.get(character))
+    + " against ".bytes
+    + shown_code(other.get(character))
+    + ")\n".bytes
+}
+
+// Different texts differ in some code point, or in where they end.
+proof fn chars_differ(one: Str, other: Str) {
+  require one != other
+  claim any at in 0..utf8_chars(one).size + 1 {
+    utf8_chars(one).get(at) != utf8_chars(other).get(at)
+  }
+
+  unicode.utf8_round_trips_text(one)
+  unicode.utf8_round_trips_text(other)
+  prove utf8_chars(one) != utf8_chars(other)
+}
+
+spec fn shown_code(code: Int?) -> [u8] {
+  if code is some(number) and 0 <= number <= 0x10ffff {
+    "U+".bytes + number.hex(4).upper_ascii().bytes
+  } else {
+    "end".bytes
   }
 }
 

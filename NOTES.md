@@ -13,6 +13,7 @@ None.
 7. An observer has no batch and no entry, endorses nothing, and doesn't know who colludes.
 8. Observers, late moves and `--list` change nothing that's printed for a run that doesn't use them, down to the trace's order and the network's counts.
 9. A list says "more than two" exactly when the sender announced three or more different batches in time, whoever was told and however late. A repeat, or a batch that only came by a refused chain, isn't a third.
+10. The two batches that are shown have different counts, or a line that truly says where they first differ.
 
 ## Other rules
 - A list is in the order of the scenario's offices, and a batch keeps its comments in order. Two batches are the same only if they have the same comments in the same order.

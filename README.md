@@ -28,6 +28,12 @@ Three of that example's five offices collude. Both honest offices and the clerk 
 
 A faulty sender's two batches are shown under its entry, in dictionary order by Unicode code point. If it announced three or more in time, every list says `FAULTY, announced more than two batches`, and shows the first two in that order. To agree on that, an office or observer accepts a third batch from a faulty sender and sends it on, and does the same with any further one that comes before either of its first two.
 
+Two batches can look the same, as when one ends in a zero-width space. So if they have the same number of comments, a line after them says where they first differ:
+
+        first difference: character 14 of comment 1 (end against U+200B)
+
+Both places count from 1, and a character is a Unicode code point, before any escaping. The first batch's character comes first, and `end` means that the comment has ended.
+
 `--trace` also prints each chain that an honest office or an observer accepts or refuses. `--list NAME` prints only that observer's or honest office's list, after its own lines of any trace, and refuses a colluder's name or an unknown one. `--loss` is the percent of packets and acknowledgments that are lost (20 by default), `--tries` is how often a packet can be sent in a round (4), and `--seed` chooses the losses and the order of arrival (1). The exit code is 2 for a bad option or scenario, 3 if the output couldn't be written, and 141 if its reader stopped early, as `head` does.
 
 ## Scenarios
@@ -69,6 +75,7 @@ Rounds, tries, offices and observers have no upper limit, and every round and tr
 - Every list has every honest office's batch under that office's name, with the file's comments in the file's order. So an honest office is never marked as having sent two.
 - A colluder's entry depends on how many different batches it announces in time. With none it's silent, with one that batch is listed, and with two or more it's faulty. Its line says "more than two" exactly when there are three or more. The same comments in another order are another batch.
 - The two batches under a faulty sender are different, and it announced each in time. Of all that it announced in time, they're the two that sort first, and are printed in that order. That the sorting is dictionary order, by code point, is only tested.
+- Those two have different numbers of comments, or else are followed by a line with the first comment and the first character in which they differ. That its two characters are rightly written in hexadecimal is only tested.
 - Each comment is printed in quotes on a line of its own, with no ASCII control character.
 
 A batch is announced *in time* if a move, from the file or from a tactic, sends it to an honest office or an observer with at least as many endorsers as the round's number. They have to start with the sender, and all be colluders, with none repeated. A late move needs one more endorser to be in time for an observer.
@@ -87,7 +94,7 @@ A batch is announced *in time* if a move, from the file or from a tactic, sends 
 
 The proofs take a tactic's moves as given. Which moves it makes, and that they carry its office's comments, is only tested. So the table of tactics above is tested, and not proved.
 
-The proofs compare text exactly, and not by how it looks. A colluder with a name that looks like an honest office's can make that office seem faulty. The two batches under a faulty sender can look the same, since invisible characters such as a zero-width space aren't escaped.
+The proofs compare text exactly, and not by how it looks. A colluder with a name that looks like an honest office's can make that office seem faulty. Two comments can look the same too, since invisible characters such as a zero-width space aren't escaped.
 
 ## What's only tested
 - Each tactic's moves, and what the honest offices and observers see of them, round by round.

@@ -28,6 +28,7 @@ const list = """
         "x"
       not counted: 1 comment
         "y"
+      first difference: character 1 of comment 1 (U+0078 against U+0079)
     west: silent, no batch in time
   """
 
@@ -79,6 +80,8 @@ fn textbook_lists(draft: Draft) -> Text {
           for batch in [first, second] {
             text.add("    not counted: {textbook_batch(batch.value, indent: 6)}")
           }
+
+          if first.size == second.size { text.add(textbook_difference(first.value, second.value)) }
         }
         :batch(batch) => text.add(textbook_batch(batch.value, indent: 4))
       }
@@ -92,6 +95,19 @@ fn textbook_batch(comments: [Text], indent: Size) -> Text {
   var text = if comments.size == 1 { "1 comment\n" } else { "{comments.size} comments\n" }
   for comment in comments { text.add("{" ".repeat(indent)}\"{comment}\"\n") }
   text
+}
+
+// The generated comments are short, and in ASCII.
+fn textbook_difference(first: [Text], second: [Text]) -> Text {
+  var comment = 0, at = 0
+  while first[comment] == second[comment] { comment += 1 }
+  while first[comment].get(at) == second[comment].get(at) { at += 1 }
+  codes = [first, second].map(batch => match batch[comment].get(at) {
+    some(byte) => "U+00{Int(byte).hex(2).upper_ascii()}"
+    none => "end"
+  })
+
+  "    first difference: character {at + 1} of comment {comment + 1} ({codes.join(" against ")})\n"
 }
 
 test "a generated file prints the textbook protocol's lists" (draft: Draft) with scenarios {
@@ -313,6 +329,7 @@ test "an observer's list has what only another observer or an office heard in ti
           "no"
         not counted: 1 comment
           "yes"
+        first difference: character 1 of comment 1 (U+006E against U+0079)
       west: 1 comment
         "maybe"
 
@@ -558,6 +575,7 @@ test "the two batches are in dictionary order, and each keeps its own order" wit
         not counted: 2 comments
           "yes"
           "no"
+        first difference: character 1 of comment 1 (U+006E against U+0079)
 
     """
   with_tool(() => {
@@ -588,6 +606,7 @@ test "a comment that isn't counted is escaped, and sorted as it was before that"
         not counted: 2 comments
           "Say \\"no\\""
           "café now"
+        first difference: character 5 of comment 2 (U+000A against U+0020)
 
     """
   with_tool(() => {
@@ -621,6 +640,7 @@ test "a batch that an observer accepted late is shown in its place, after the tr
           "no"
         not counted: 1 comment
           "yes"
+        first difference: character 1 of comment 1 (U+006E against U+0079)
       west: silent, no batch in time
 
     """

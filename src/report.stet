@@ -3,6 +3,7 @@ part wording
 
 import unicode
 import ./chains { Batch }
+import ./characters { code_point }
 import ./ledgers { Entry }
 import ./network { Traffic }
 import ./scenario { Scenario }
@@ -50,7 +51,10 @@ fn describe(entry: Entry) -> Text {
     :silent => "silent, no batch in time\n"
     :faulty(first, second, has_more) => {
       count = if has_more { "more than two" } else { "two" }
-      "FAULTY, announced {count} batches\n" + not_counted(first) + not_counted(second)
+      "FAULTY, announced {count} batches\n"
+        + not_counted(first)
+        + not_counted(second)
+        + first_difference(first, second)
     }
     :batch(batch) => describe_batch(batch, indent: "    ")
   }
@@ -58,6 +62,30 @@ fn describe(entry: Entry) -> Text {
 
 fn not_counted(batch: Batch) -> Text {
   "    not counted: " + describe_batch(batch, indent: "      ")
+}
+
+// Two batches can look the same, so unless their counts tell them apart, this line does.
+fn first_difference(first: Batch, second: Batch) -> Text {
+  claim result == shown_difference(first, second)
+
+  if first.size != second.size or first == second { return "" }
+  comment = first.value.common_prefix(second.value).size
+  prove first_mismatch(first.value, second.value) == comment
+  one = first[comment].char_list()
+  other = second[comment].char_list()
+  character = one.common_prefix(other).size
+  proof chars_differ(first[comment], second[comment])
+  prove first_mismatch(utf8_chars(first[comment]), utf8_chars(second[comment])) == character
+  prove utf8_chars(first[comment]).get(character) == one.get(character).map(c => Int(c))
+  prove utf8_chars(second[comment]).get(character) == other.get(character).map(c => Int(c))
+  place = "character {(character + 1).with_commas()} of comment {(comment + 1).with_commas()}"
+  "    first difference: {place} ({char_or_end(one.get(character))} against {char_or_end(other.get(character))})\n"
+}
+
+fn char_or_end(found: Char?) -> Text {
+  claim result == shown_code(found.map(c => Int(c)))
+
+  if found is some(c) { code_point(c) } else { "end" }
 }
 
 // The count, and then each comment on a line of its own.

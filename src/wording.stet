@@ -45,16 +45,17 @@ spec fn shown_charge(has_more: Bool) -> [u8] {
 
 // The first comment in which two batches differ, and the first code point in which those do.
 spec fn shown_difference(first: Batch, second: Batch) -> [u8] {
+  opaque
+
   // However alike two different batches look, they have different counts or this line.
   claim (result.size > 0) == (first != second and first.size == second.size)
 
   if first.size != second.size { return [] }
-  comment = range_list(0, first.size).find_where(at => first[at] != second[at]) else return []
+  comment = first_mismatch(first.value, second.value) else return []
   proof chars_differ(first[comment], second[comment])
   one = utf8_chars(first[comment])
   other = utf8_chars(second[comment])
-  character =
-    range_list(0, one.size + 1).find_where(at => one.get(at) != other.get(at)) else return []
+  character = first_mismatch(one, other) else return []
 
   "    first difference: character ".bytes
     + decimal_with_commas(character + 1)
@@ -67,16 +68,25 @@ spec fn shown_difference(first: Batch, second: Batch) -> [u8] {
     + ")\n".bytes
 }
 
+// The first position at which two lists have different items, or just one of them has ended.
+spec fn first_mismatch<T: Exact>(one: [T], other: [T]) -> Int? {
+  claim match result {
+    none => one == other
+    some(at) => 0 <= at <= min(one.size, other.size)
+      and one.get(at) != other.get(at)
+      and every before in 0..at { one[before] == other[before] }
+  }
+
+  range_list(0, one.size + 1).find_where(at => one.get(at) != other.get(at))
+}
+
 // Different texts differ in some code point, or in where they end.
 proof fn chars_differ(one: Str, other: Str) {
   require one != other
-  claim any at in 0..utf8_chars(one).size + 1 {
-    utf8_chars(one).get(at) != utf8_chars(other).get(at)
-  }
+  claim utf8_chars(one) != utf8_chars(other)
 
   unicode.utf8_round_trips_text(one)
   unicode.utf8_round_trips_text(other)
-  prove utf8_chars(one) != utf8_chars(other)
 }
 
 spec fn shown_code(code: Int?) -> [u8] {

@@ -77,4 +77,5 @@ offices = [{"name": name} for name in honest] + [{"name": "c", "tactic": "silent
 _, *lists, _ = run({"offices": offices, "observers": observers, "moves": moves[::-1]}).split("\n\n")
 entries = [f"  {name}: 0 comments" for name in honest] + ["  c: FAULTY, announced more than two batches"]
 entries += ["    not counted: 1 comment", '      "00000"', "    not counted: 1 comment", '      "00001"']
+entries += ["    first difference: character 5 of comment 1 (U+0030 against U+0031)"]
 assert [text.split("\n")[1:] for text in lists] == [entries] * len(parties)

@@ -853,3 +853,28 @@ test "a third batch that only an observer is told counts in an office's list" wi
       == CommandResult { stdout }
   })
 }
+
+test "a name with a direction mark is refused for that character" with scenarios {
+  haifa = `{"offices": [{"name": "\u05d7\u05d9\u05e4\u05d4\u200f"}]}`
+  with_tool(() => {
+    expect run_command("-", input: haifa) == CommandResult {
+      exit_code: 2,
+      stderr: "endorse: \"offices[0].name\": has the character U+200F, which can't be printed\n",
+    }
+
+    expect run_command("-", input: move_to(`clerk\u200e\t`)) == CommandResult {
+      exit_code: 2,
+      stderr: "endorse: \"moves[0].to[0]\": has the character U+200E, which can't be printed\n",
+    }
+  })
+}
+
+fn move_to(name: Str) -> Text {
+  """
+    \{
+      "offices": [\{"name": "north"}, \{"name": "east", "tactic": "silent"}],
+      "observers": ["clerk"],
+      "moves": [\{"round": 1, "to": ["{name}"], "sender": "east", "comments": [], "endorsers": ["east"]}]
+    }
+    """
+}

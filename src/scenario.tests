@@ -97,6 +97,72 @@ test "each observer needs a printable name of its own" {
     == `"observers[1]": must be one line of text that isn't blank`
 }
 
+// Each place in which a scenario can have a name.
+table Place | path: Str               | usual: Str {
+  office    | "offices[1].name"       | "east"
+  observer  | "observers[0]"          | "clerk"
+  to        | "moves[0].to[1]"        | "north"
+  sender    | "moves[0].sender"       | "east"
+  endorser  | "moves[0].endorsers[1]" | "north"
+}
+
+// A good scenario, but for whatever this name does to it in this place.
+fn with_name(place: Place, name: Str) -> Text {
+  [office, observer, to, sender, endorser] = Place.all.map(
+    other => json.quote(if other == place { name } else { other.usual })
+  )[..] else panic("a place is missing")
+  """
+    \{
+      "offices": [\{"name": "north"}, \{"name": {office}, "tactic": "silent"}],
+      "observers": [{observer}],
+      "moves": [
+        \{"round": 1, "to": ["north", {to}], "sender": {sender}, "comments": ["\\t"],
+          "endorsers": ["east", {endorser}]}
+      ]
+    }
+    """
+}
+
+type Piece = text(Text) | quote | backslash | space | tab | line_break | mark | separator
+
+table Piece.written(self) -> Str {
+  :text(text) => text
+  :quote      => "\""
+  :backslash  => "\\"
+  :space      => " "
+  :tab        => "\t"
+  :line_break => "\n"
+  :mark       => "\u{200f}"
+  :separator  => "\u{2028}"
+}
+
+test "a name is refused for its first unprintable character, or else only for being blank" (
+  place: Place,
+  pieces: List<Piece>,
+  has_byte_order_mark: Bool,
+) {
+  name = pieces.map(piece => piece.written()).join("")
+  message = problem((if has_byte_order_mark { "\u{feff}" } else { "" }) + with_name(place, name))
+  if name.char_list().first_where(c => c.is_unsafe_to_print()) is some(c) {
+    code = Int(c).to_radix(16, width: 4).upper_ascii()
+    expect message == "\"{place.path}\": has the character U+{code}, which can't be printed"
+  } else if name.is_blank() {
+    expect message == "\"{place.path}\": must be one line of text that isn't blank"
+  } else {
+    expect not message.contains(place.path)
+  }
+}
+
+test "an unprintable character isn't blamed for another kind of mistake" {
+  for source in [
+    `{"offices": "\u200f"}`,
+    `{"offices": [{"name": "a", "tactic": "silent\u200f"}]}`,
+    `{"rounds": "\t", "offices": [{"name": "a\u200f"}]}`,
+  ] {
+    expect problem(source) != "accepted" and not problem(source).contains("U+")
+  }
+}
+
 test "an observer can't be a move's sender or one of its endorsers" {
   (office, observer) = each((`"sender": "east"`, `"sender": "clerk"`), (`["east",`, `["clerk",`))
   expect problem(observed_by(`"clerk"`, with_move(1, "north").replace(office, observer)))

@@ -30,7 +30,7 @@ None.
 - An observer passes things on to every office, colluders too, and to no other observer. It sends each one packet in a round, or none if it has nothing new. What it accepted late in the round before goes first in that packet.
 - A scenario needs an honest office, even if it has observers, and needs a colluder if it has moves. Unknown fields, and moves with an unknown name or a round that isn't played, are refused. So is an observer as a move's sender or endorser.
 - Rounds, tries, offices and observers have no upper limit. Observers don't count towards the rounds' default or minimum.
-- The names of offices and observers are compared exactly, by `--list` too, and printed as written. They must all be different, not blank and free of control characters. The error for a name that can't be printed gives its place, such as `observers[1]`.
+- The names of offices and observers are compared exactly, by `--list` too, and printed as written. They must all be different, not blank and free of control characters. The error for a name that can't be printed gives its place, such as `observers[1]`, and its first unprintable character, such as `U+200F`, even if the name is blank too.
 - A tactic's second batch is the office's comments plus "(second version)". A tactic that picks on one honest office chooses it by the colluder's position, and not by the seed.
 - `whisper` and `late_whisper` move in the round whose number is the number of colluders, and need an observer. No other tactic sends an observer anything.
 - `--list` only chooses what's printed. The run is the same with it and without.

@@ -1,6 +1,7 @@
 // Reads a scenario file, and turns it into a plan for the simulation.
 import json { Json }
 import ./chains { Announcement, Chain, OfficeId }
+import ./characters { code_point }
 import ./simulation { Move, PartyId, Plan, Role }
 import ./tactics { Tactic }
 
@@ -11,9 +12,9 @@ pub data Invalid { message: Text }
 
 type Name = Text where is_printable(it), "must be one line of text that isn't blank"
 
-fn is_printable(name: Str) -> Bool {
-  not name.is_blank() and not name.char_list().any(c => c.is_unsafe_to_print())
-}
+fn is_printable(name: Str) -> Bool { not name.is_blank() and first_unprintable(name) is none }
+
+fn first_unprintable(name: Str) -> Char? { name.chars.first_where(c => c.is_unsafe_to_print()) }
 
 data ScenarioFile is Json {
   offices: List<OfficeSpec>,
@@ -125,8 +126,34 @@ pub fn parse(source: [u8]) -> Scenario {
   // This is what `simulation.run` needs for the lists to agree.
   claim if succeeds { result.plan.can_agree() }
 
-  file = json.decode_strict<ScenarioFile>(source) catch e { fail Invalid { message: "{e}" } }
+  file = json.decode_strict<ScenarioFile>(source) catch e {
+    fail Invalid { message: explain(e, source) }
+  }
+
   resolve(file)
+}
+
+// Only a Name has a message of its own. That's fixed, so this goes back to the source for any
+// character that's at fault.
+fn explain(error: json.Error, source: [u8]) -> Text {
+  if error.has_own_message()
+      and error.offset is some(start)
+      and string_at(source, start) is some(name)
+      and first_unprintable(name) is some(c) {
+    return "\"{error.path}\": has the character {code_point(c)}, which can't be printed"
+  }
+
+  "{error}"
+}
+
+// Reads the JSON string whose opening quote is at `start`.
+fn string_at(source: [u8], start: Size) -> Text? {
+  var end = start + 1
+  while (try source.get(end)) != '"' {
+    end += if source[end] == '\\' { 2 } else { 1 }
+  }
+
+  json.unquote(try source[start..end + 1].utf8())
 }
 
 // Returns the id of the honest office or observer that has this name.

@@ -58,7 +58,8 @@ test "a scenario in which the offices might not agree is refused" {
 
 test "each office needs a printable name of its own" {
   expect problem(`{"offices": [{"name": "a"}, {"name": "a"}]}`) == "two offices are named a"
-  expect problem("\{\"offices\": [\{\"name\": \"{each("", " ", `a\nb`)}\"}]}").contains("one line")
+  expect problem("\{\"offices\": [\{\"name\": \"{each("", " ")}\"}]}").contains("one line")
+  expect problem(`{"offices": [{"name": "a\nb"}]}`).contains("U+000A")
 }
 
 test "a move needs a colluder, a round that's played and offices that exist" {
@@ -93,8 +94,10 @@ test "each observer needs a printable name of its own" {
   expect problem(observed_by(`"a", "b", "a"`, source)) == "two observers are named a"
   expect problem(observed_by(`"a", "east"`, source)) == "an office and an observer are named east"
   expect problem(observed_by(`"East", "east "`, source)) == "accepted"
-  expect problem(observed_by("\"a\", \"{each("", " ", `a\nb`)}\"", source))
+  expect problem(observed_by("\"a\", \"{each("", " ")}\"", source))
     == `"observers[1]": must be one line of text that isn't blank`
+  expect problem(observed_by(`"a", "a\nb"`, source))
+    == `"observers[1]": has the character U+000A, which can't be printed`
 }
 
 // Each place in which a scenario can have a name.

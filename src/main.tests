@@ -878,3 +878,11 @@ fn move_to(name: Str) -> Text {
     }
     """
 }
+
+test "a move to a misspelled observer isn't refused as if only offices could be told"
+    with scenarios {
+  stderr = "endorse: a move names clark, which isn't an office or an observer\n"
+  with_tool(() => {
+    expect run_command("-", input: move_to("clark")) == CommandResult { exit_code: 2, stderr }
+  })
+}

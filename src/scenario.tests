@@ -166,6 +166,15 @@ test "an unprintable character isn't blamed for another kind of mistake" {
   }
 }
 
+test "an unknown name in a move is told of just the kinds of party that would do in its place" {
+  place = each(Place.to, Place.sender, Place.endorser)
+  expect problem(with_name(place, "east")) == "accepted"
+  takes_observer = problem(with_name(place, "clerk")) == "accepted"
+  kinds = if takes_observer { "an office or an observer" } else { "an office" }
+  name = each("clark", "Clerk", "nort")
+  expect problem(with_name(place, name)) == "a move names {name}, which isn't {kinds}"
+}
+
 test "an observer can't be a move's sender or one of its endorsers" {
   (office, observer) = each((`"sender": "east"`, `"sender": "clerk"`), (`["east",`, `["clerk",`))
   expect problem(observed_by(`"clerk"`, with_move(1, "north").replace(office, observer)))

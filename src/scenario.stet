@@ -313,11 +313,12 @@ spec fn is_office(name: Str, ids: Map<Text, PartyId>, office_count: Int) -> Bool
 }
 
 fn id_of(name: Str, ids: Map<Text, PartyId>) -> PartyId {
-  ids.get(name) else fail Invalid { message: "a move names {name}, which isn't an office" }
+  ids.get(name)
+    else fail Invalid { message: "a move names {name}, which isn't an office or an observer" }
 }
 
 fn office_id_of(name: Str, ids: Map<Text, PartyId>, office_count: Size) -> OfficeId {
-  id = id_of(name, ids)
+  id = ids.get(name) else fail Invalid { message: "a move names {name}, which isn't an office" }
   if id >= office_count {
     fail Invalid {
       message: "a move names {name} as its sender or an endorser, but it's an observer",

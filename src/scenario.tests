@@ -65,7 +65,7 @@ test "each office needs a printable name of its own" {
 test "a move needs a colluder, a round that's played and offices that exist" {
   expect problem(with_move(0, "north")) == "a move is in round 0, but the rounds are 1 to 2"
   expect problem(with_move(3, "north")) == "a move is in round 3, but the rounds are 1 to 2"
-  expect problem(with_move(1, "west")) == "a move names west, which isn't an office"
+  expect problem(with_move(1, "west")) == "a move names west, which isn't an office or an observer"
   expect problem(with_move(1, "north").replace(`, "tactic": "silent"`, ""))
     == "there are moves, but no colluder to make them"
 }

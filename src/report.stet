@@ -1,7 +1,6 @@
 // Words the result of a simulation for a person to read.
 part wording
 
-import unicode
 import ./chains { Batch }
 import ./characters { code_point }
 import ./ledgers { Entry }

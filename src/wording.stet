@@ -84,9 +84,6 @@ spec fn first_mismatch<T: Exact>(one: [T], other: [T]) -> Int? {
 proof fn chars_differ(one: Str, other: Str) {
   require one != other
   claim utf8_chars(one) != utf8_chars(other)
-
-  unicode.utf8_round_trips_text(one)
-  unicode.utf8_round_trips_text(other)
 }
 
 spec fn shown_code(code: Int?) -> [u8] {

@@ -240,7 +240,7 @@ proof fn office_informs_all(city: City, from: OfficeId, announcement: Announceme
   // If it holds this one, that has spread. If it holds three others, those have.
   news_has_spread(city, from, announcement)
   if city.offices[from] is some(office)
-      and office.ledger.heard.get(announcement.sender) is some(:three(first, second, third)) {
+      and office.ledger.heard.get(announcement.sender) is some(:three((first, second, third))) {
     news_has_spread(city, from, Announcement { ..announcement, batch: first })
     news_has_spread(city, from, Announcement { ..announcement, batch: second })
     news_has_spread(city, from, Announcement { ..announcement, batch: third })
@@ -278,7 +278,7 @@ proof fn party_informs_all(city: City, from: Int, announcement: Announcement) {
       // spread.
       spec at = from - city.roles.size
       observed_news_has_spread(city, at, announcement)
-      if ledger.heard.get(announcement.sender) is some(:three(first, second, third)) {
+      if ledger.heard.get(announcement.sender) is some(:three((first, second, third))) {
         observed_news_has_spread(city, at, Announcement { ..announcement, batch: first })
         observed_news_has_spread(city, at, Announcement { ..announcement, batch: second })
         observed_news_has_spread(city, at, Announcement { ..announcement, batch: third })

@@ -4,8 +4,9 @@ import ./chains { Announcement, Batch, Chain, Flaw, OfficeId, Registry }
 // The batches that are held from one sender. Two different ones settle that the sender is faulty.
 // If there are more, which two arrive first differs from party to party, so each keeps the first
 // two in dictionary order instead. It also keeps a third, to show the others that there were more.
-// Any third will do, so they needn't agree on it.
-pub type Heard = one(Batch) | two(Batch, Batch) | three(Batch, Batch, Batch)
+// Any third will do, so they needn't agree on it. Three are kept behind a pointer, since a larger
+// Heard slows down every lookup.
+pub type Heard = one(Batch) | two(Batch, Batch) | three(Frozen<(Batch, Batch, Batch)>)
 
 // What a closing list says about one sender. A faulty one's batches are in dictionary order, and
 // `has_more` is whether it announced any besides those two.
@@ -19,7 +20,7 @@ pub type Ledger { pub readonly heard: Map<OfficeId, Heard> }
     match @heard.get(sender) {
       none | some(:one(_)) => true
       some(:two(first, second)) => first < second
-      some(:three(first, second, third)) => first < second < third
+      some(:three((first, second, third))) => first < second < third
     }
   }
 
@@ -30,14 +31,14 @@ pub fn Ledger.holds(self, announcement: Announcement) -> Bool {
     none => false
     some(:one(only)) => batch == only
     some(:two(first, second)) => batch == first or batch == second
-    some(:three(first, second, third)) => batch == first or batch == second or batch == third
+    some(:three((first, second, third))) => batch == first or batch == second or batch == third
   }
 }
 
 // Whether this announcement is held, or has no need to be, since three are, and two come before it.
 pub spec fn Ledger.is_informed(self, announcement: Announcement) -> Bool {
   @holds(announcement)
-    or (@heard.get(announcement.sender) is some(:three(_, second, _))
+    or (@heard.get(announcement.sender) is some(:three((_, second, _)))
       and second < announcement.batch)
 }
 
@@ -94,7 +95,7 @@ fn Ledger.is_news(self, announcement: Announcement) -> Bool {
     none => true
     some(:one(only)) => batch != only
     some(:two(first, second)) => batch != first and batch != second
-    some(:three(first, second, _)) => batch != first and batch != second and batch < second
+    some(:three((first, second, _))) => batch != first and batch != second and batch < second
   }
 }
 
@@ -114,10 +115,10 @@ pub fn Ledger.judge(edit self, chain: Chain, round: Int, registry: Registry) -> 
   @heard[sender] = match @heard.get(sender) {
     none => :one(batch)
     some(:one(only)) => :two(min(only, batch), max(only, batch))
-    some(:two(first, second) | :three(first, second, _)) => if batch < second {
-      :three(min(first, batch), max(first, batch), second)
+    some(:two(first, second) | :three((first, second, _))) => if batch < second {
+      :three(Frozen.of((min(first, batch), max(first, batch), second)))
     } else {
-      :three(first, second, batch)
+      :three(Frozen.of((first, second, batch)))
     }
   }
 
@@ -136,7 +137,7 @@ pub fn Ledger.entry(self, sender: OfficeId) -> Entry {
     none => :silent
     some(:one(batch)) => :batch(batch)
     some(:two(first, second)) => :faulty(first, second, has_more: false)
-    some(:three(first, second, _)) => :faulty(first, second, has_more: true)
+    some(:three((first, second, _))) => :faulty(first, second, has_more: true)
   }
 }
 
@@ -172,8 +173,10 @@ proof fn has_heard_each(ledger: Ledger, other: Ledger, sender: OfficeId) {
     some(:one(batch)) => ledger.is_informed(Announcement { sender, batch })
     some(:two(first, second)) => ledger.is_informed(Announcement { sender, batch: first })
       and ledger.is_informed(Announcement { sender, batch: second })
-    some(:three(first, second, third)) => ledger.is_informed(Announcement { sender, batch: first })
-      and ledger.is_informed(Announcement { sender, batch: second })
-      and ledger.is_informed(Announcement { sender, batch: third })
+    some(:three((first, second, third))) => {
+      ledger.is_informed(Announcement { sender, batch: first })
+        and ledger.is_informed(Announcement { sender, batch: second })
+        and ledger.is_informed(Announcement { sender, batch: third })
+    }
   }
 }

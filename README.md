@@ -37,7 +37,7 @@ Both places count from 1, and a character is a Unicode code point, before any es
 `--trace` also prints each chain that an honest office or an observer accepts or refuses. `--list NAME` prints only that observer's or honest office's list, after its own lines of any trace, and refuses a colluder's name or an unknown one. `--loss` is the percent of packets and acknowledgments that are lost (20 by default), `--tries` is how often a packet can be sent in a round (4), and `--seed` chooses the losses and the order of arrival (1). The exit code is 2 for a bad option or scenario, 3 if the output couldn't be written, and 141 if its reader stopped early, as `head` does.
 
 ## Scenarios
-A scenario is a JSON file, or `-` for standard input. Each of its `offices` has a `name` and its `comments`. `rounds` has to be more than the number of colluders, and is the number of offices if it's left out. An office with a `tactic` is a colluder:
+A scenario is a JSON file, or `-` for standard input. Each of its `offices` has a `name` and its `comments`. `rounds` has to be more than the number of colluders, and is the number of offices if it's left out. A name can't be blank or have an unprintable character, such as a tab or a direction mark, and the error says where the name is and gives that character's code point. An office with a `tactic` is a colluder:
 
 | Tactic | What it does | Its entry |
 |-|-|-|
@@ -67,7 +67,7 @@ A scenario may have `"observers": ["clerk", "press"]`, and needs one for `whispe
 A move with `"late": true` arrives at the very end of its round, after the observers have passed things on. An office judges it as usual. An observer can only pass it on in the next round, so it needs one more endorser than the round's number.
 
 ### Time and memory
-Rounds, tries, offices and observers have no upper limit, and every round and try is played even if nothing happens in it. Every office relays every batch to every other, so the time grows with the cube of the number of offices, times the size of a batch. 500 offices with one comment each, or 100 with 1,000 each, take a few seconds, and twice as many offices take 20 to 40 seconds. An observer costs about twice as much as an office: 500 of each take 10 seconds. A faulty sender costs as much as two honest ones, and can cost that again in each round in which it reveals batches that come earlier. 100 colluders who do so for 100 rounds, against 100 honest offices, take about 10 seconds and 300 MB. A packet that arrives again is read again, so a high `--loss` with many `--tries` is slower still. Memory grows with the cube too if many colluders reveal their batches at the last moment: about 300 MB for 500 offices, and 2.4 GB for 1,000.
+Rounds, tries, offices and observers have no upper limit, and every round and try is played even if nothing happens in it. Every office relays every batch to every other, so the time grows with the cube of the number of offices, times the size of a batch. 500 offices with one comment each, or 100 with 1,000 each, take a few seconds, and twice as many offices take 20 to 40 seconds. An observer costs about twice as much as an office: 500 of each take 10 seconds. A faulty sender costs as much as two honest ones, or three if it has more batches, and can cost that again in each round in which it reveals batches that come earlier. 100 colluders who do so for 100 rounds, against 100 honest offices, take about 10 seconds and 430 MB. A packet that arrives again is read again, so a high `--loss` with many `--tries` is slower still. Memory grows with the cube too if many colluders reveal their batches at the last moment: about 300 MB for 500 offices, and 2.4 GB for 1,000.
 
 ## What's proved
 **From the file to the output.** Whenever the command runs a scenario and exits with 0, it has printed a list for each honest office and each observer in the file that it read, and for nobody else. With `--list`, it has printed just the named one's. For any number of offices and observers, any moves by the colluders, and any seed, loss and number of tries:

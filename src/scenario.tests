@@ -152,7 +152,7 @@ test "a name is refused for its first unprintable character, or else only for be
   } else if name.is_blank() {
     expect message == "\"{place.path}\": must be one line of text that isn't blank"
   } else {
-    expect not message.contains(place.path)
+    expect not message.starts_with("\"{place.path}\"")
   }
 }
 

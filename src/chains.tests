@@ -1,4 +1,4 @@
-import ./fixtures { announcement, chain }
+import ./testing/fixtures { announcement, chain }
 
 // Offices 0, 1 and 2 have endorsed "parks" as office 0's batch.
 fn registry() -> Registry {

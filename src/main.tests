@@ -1,7 +1,7 @@
 // These tests run the real main on a simulated machine.
 import server/scenarios { CommandResult, run_command }
-import ./cities { Draft }
-import ./textbook
+import ./testing/cities { Draft }
+import ./testing/textbook
 
 const city = """
   \{
@@ -63,58 +63,12 @@ test "a sender who announces the same comments in two orders is faulty" with sce
   })
 }
 
-// What the command should print between its heading and the network's counts.
-fn textbook_lists(draft: Draft) -> Text {
-  names = draft.names()
-  var text = ""
-  for owner, closing in textbook.model(draft.plan()) {
-    entries = closing else continue
-    label = if owner >= names.size - draft.observers { " (observer)" } else { "" }
-    text.add("\nClosing list of {names[owner]}{label}\n")
-    for sender, entry in entries {
-      text.add("  {names[sender]}: ")
-      match entry {
-        :silent => text.add("silent, no batch in time\n")
-        :faulty(first, second, has_more) => {
-          text.add("FAULTY, announced {if has_more { "more than " } else { "" }}two batches\n")
-          for batch in [first, second] {
-            text.add("    not counted: {textbook_batch(batch.value, indent: 6)}")
-          }
-
-          if first.size == second.size { text.add(textbook_difference(first.value, second.value)) }
-        }
-        :batch(batch) => text.add(textbook_batch(batch.value, indent: 4))
-      }
-    }
-  }
-
-  text
-}
-
-fn textbook_batch(comments: [Text], indent: Size) -> Text {
-  var text = if comments.size == 1 { "1 comment\n" } else { "{comments.size} comments\n" }
-  for comment in comments { text.add("{" ".repeat(indent)}\"{comment}\"\n") }
-  text
-}
-
-// The generated comments are short, and in ASCII.
-fn textbook_difference(first: [Text], second: [Text]) -> Text {
-  var comment = 0, at = 0
-  while first[comment] == second[comment] { comment += 1 }
-  while first[comment].get(at) == second[comment].get(at) { at += 1 }
-  codes = [first, second].map(batch => match batch[comment].get(at) {
-    some(byte) => "U+00{Int(byte).hex(2).upper_ascii()}"
-    none => "end"
-  })
-
-  "    first difference: character {at + 1} of comment {comment + 1} ({codes.join(" against ")})\n"
-}
-
 test "a generated file prints the textbook protocol's lists" (draft: Draft) with scenarios {
   with_tool(() => {
     result = run_command("-", input: draft.file())
     expect result.exit_code == 0 and result.stderr == ""
-    expect result.stdout.cut('\n').1?.cut_text("\nNetwork: ").0 == textbook_lists(draft)
+    expect result.stdout.cut('\n').1?.cut_text("\nNetwork: ").0
+      == textbook.printed_lists(draft.plan(), draft.names())
   })
 }
 

@@ -1,4 +1,4 @@
-import ./fixtures { announcement, batch, chain }
+import ./testing/fixtures { announcement, batch, chain }
 
 // Offices 1, 2 and 3 have endorsed each of four batches as office 1's.
 fn new_registry() -> Registry {

@@ -1,5 +1,5 @@
-import ./cities { Draft }
-import ./fixtures { batch, batch_of, chain }
+import ./testing/cities { Draft }
+import ./testing/fixtures { batch, batch_of, chain }
 
 const two_offices =
   `"offices": [{"name": "north", "comments": ["a"]}, {"name": "east", "tactic": "silent"}]`

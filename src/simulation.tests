@@ -1,6 +1,6 @@
-import ./cities { Draft }
-import ./fixtures { batch, batch_of, chain }
-import ./textbook { model }
+import ./testing/cities { Draft }
+import ./testing/fixtures { batch, batch_of, chain }
+import ./testing/textbook { model }
 
 fn honest(comment: Str) -> Role { :honest(batch(comment)) }
 fn listed(comment: Str) -> Entry { :batch(batch(comment)) }

@@ -1,5 +1,5 @@
 import ./chains { Flaw }
-import ./fixtures { batch, batch_of, chain }
+import ./testing/fixtures { batch, batch_of, chain }
 import ./ledgers { Entry }
 import ./network { Network }
 import ./simulation { Outcome, Plan }

@@ -1,7 +1,8 @@
-// A slow, plain model for tests to compare with. It shares no code with the simulation.
-import ./chains { Batch }
-import ./ledgers { Entry }
-import ./simulation { ClosingList, Plan }
+// A slow, plain model for tests to compare with. It shares no code with the simulation or the
+// report.
+import ../chains { Batch }
+import ../ledgers { Entry }
+import ../simulation { ClosingList, Plan }
 
 data Message {
   to: List<Size>,
@@ -100,4 +101,50 @@ fn comes_before(one: Batch, other: Batch) -> Bool {
   }
 
   one.size < other.size
+}
+
+// What the command should print between its heading and the network's counts.
+pub fn printed_lists(plan: Plan, names: [Text]) -> Text {
+  var text = ""
+  for owner, closing in model(plan) {
+    entries = closing else continue
+    label = if owner >= plan.roles.size { " (observer)" } else { "" }
+    text.add("\nClosing list of {names[owner]}{label}\n")
+    for sender, entry in entries {
+      text.add("  {names[sender]}: ")
+      match entry {
+        :silent => text.add("silent, no batch in time\n")
+        :faulty(first, second, has_more) => {
+          text.add("FAULTY, announced {if has_more { "more than " } else { "" }}two batches\n")
+          for batch in [first, second] {
+            text.add("    not counted: {printed_batch(batch.value, indent: 6)}")
+          }
+
+          if first.size == second.size { text.add(printed_difference(first.value, second.value)) }
+        }
+        :batch(batch) => text.add(printed_batch(batch.value, indent: 4))
+      }
+    }
+  }
+
+  text
+}
+
+fn printed_batch(comments: [Text], indent: Size) -> Text {
+  var text = if comments.size == 1 { "1 comment\n" } else { "{comments.size} comments\n" }
+  for comment in comments { text.add("{" ".repeat(indent)}\"{comment}\"\n") }
+  text
+}
+
+// The generated comments are short, and in ASCII.
+fn printed_difference(first: [Text], second: [Text]) -> Text {
+  var comment = 0, at = 0
+  while first[comment] == second[comment] { comment += 1 }
+  while first[comment].get(at) == second[comment].get(at) { at += 1 }
+  codes = [first, second].map(batch => match batch[comment].get(at) {
+    some(byte) => "U+00{Int(byte).hex(2).upper_ascii()}"
+    none => "end"
+  })
+
+  "    first difference: character {at + 1} of comment {comment + 1} ({codes.join(" against ")})\n"
 }

@@ -1,5 +1,5 @@
 // Short ways to write the values that tests share.
-import ./chains { Announcement, Batch, Chain, OfficeId }
+import ../chains { Announcement, Batch, Chain, OfficeId }
 
 // A batch with just one comment.
 pub fn batch(comment: Str) -> Batch { Frozen.of([comment]) }

@@ -1,8 +1,8 @@
 // Generated cities. Each gives both a scenario file and the plan that the file should stand for.
 import json { Json }
-import ./chains { Announcement, Batch, Chain, OfficeId }
+import ../chains { Announcement, Batch, Chain, OfficeId }
 import ./fixtures { batch_of }
-import ./simulation { Move, PartyId, Plan, Role }
+import ../simulation { Move, PartyId, Plan, Role }
 
 // These aren't in order, and some are nearly the same.
 const office_names: List<Text> = ["west", "east", "East", "a", "east ", "b", "10", "9", "été"]

@@ -1,8 +1,9 @@
 // Generated cities. Each gives both a scenario file and the plan that the file should stand for.
-import json { Json }
+import json
 import ../chains { Announcement, Batch, Chain, OfficeId }
-import ./fixtures { batch_of }
 import ../simulation { Move, PartyId, Plan, Role }
+import ./files { File, FileMove, FileOffice }
+import ./fixtures { batch_of }
 
 // These aren't in order, and some are nearly the same.
 const office_names: List<Text> = ["west", "east", "East", "a", "east ", "b", "10", "9", "été"]
@@ -92,24 +93,8 @@ fn DraftMove.resolve(self, plan: Plan, colluders: [OfficeId]) -> Move {
   }
 }
 
-data FileOffice is Json { name: Text, comments: List<Text>, tactic: Text? }
-
-data FileMove is Json {
-  round: Int,
-  to: List<Text>,
-  sender: Text,
-  comments: List<Text>,
-  endorsers: List<Text>,
-  late: Bool,
-}
-
-data File is Json {
-  offices: List<FileOffice>,
-  observers: List<Text>,
-  rounds: Size,
-  moves: List<FileMove>,
-}
-
+// Unlike most files in the tests, this is on one line, and spells out each field that has a
+// default.
 pub fn Draft.file(self) -> Text {
   plan = @plan()
   names = @names()

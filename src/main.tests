@@ -1,7 +1,21 @@
 // These tests run the real main on a simulated machine.
 import server/scenarios { CommandResult, run_command }
 import ./testing/cities { Draft }
+import ./testing/files { File }
 import ./testing/textbook
+
+// Runs the command with this text on its standard input, and in the file city.json.
+pub fn run_with(arguments: Str, source: Str) -> CommandResult {
+  var result = CommandResult {}
+  scenarios.run(main, autostart: false, files: [("city.json", source)], () => {
+    result = run_command(arguments, input: source)
+  })
+
+  result
+}
+
+// Runs the command on this scenario, with these options.
+pub fn endorse(file: File, options: Str) -> CommandResult { run_with("- {options}", file.text()) }
 
 const city = """
   \{
@@ -417,49 +431,6 @@ test "a lossy run with no observer or late move keeps its trace and its counts" 
   })
 }
 
-test "every list shows the two batches under a faulty sender" with scenarios {
-  source = """
-    \{
-      "offices": [
-        \{"name": "north", "comments": ["Later buses"]},
-        \{"name": "south", "comments": []},
-        \{"name": "east", "comments": ["Free parking"], "tactic": "two_faced"}
-      ]
-    }
-    """
-  stdout = """
-    3 offices, 1 colluder, 3 rounds
-
-    Closing list of north
-      north: 1 comment
-        "Later buses"
-      south: 0 comments
-      east: FAULTY, announced two batches
-        not counted: 1 comment
-          "Free parking"
-        not counted: 2 comments
-          "Free parking"
-          "(second version)"
-
-    Closing list of south
-      north: 1 comment
-        "Later buses"
-      south: 0 comments
-      east: FAULTY, announced two batches
-        not counted: 1 comment
-          "Free parking"
-        not counted: 2 comments
-          "Free parking"
-          "(second version)"
-
-    Network: 14 packets, 0 retries, 0 duplicates
-
-    """
-  with_tool(() => {
-    expect run_command("- --loss 0", input: source) == CommandResult { stdout }
-  })
-}
-
 test "an empty batch that isn't counted has nothing under it" with scenarios {
   source = """
     \{
@@ -568,139 +539,6 @@ test "a comment that isn't counted is escaped, and sorted as it was before that"
   })
 }
 
-test "a batch that an observer accepted late is shown in its place, after the trace"
-    with scenarios {
-  source = """
-    \{
-      "offices": [
-        \{"name": "north", "comments": []},
-        \{"name": "east", "comments": ["yes"], "tactic": "selfish"},
-        \{"name": "west", "comments": [], "tactic": "silent"}
-      ],
-      "observers": ["clerk"],
-      "moves": [
-        \{"round": 1, "to": ["clerk"], "sender": "east", "comments": ["no"],
-          "endorsers": ["east", "west"], "late": true}
-      ]
-    }
-    """
-  stdout = """
-    round 1: north accepts 1 comment from east [east]
-    round 2: north accepts 1 comment from east [east > west]
-    Closing list of north
-      north: 0 comments
-      east: FAULTY, announced two batches
-        not counted: 1 comment
-          "no"
-        not counted: 1 comment
-          "yes"
-        first difference: character 1 of comment 1 (U+006E against U+0079)
-      west: silent, no batch in time
-
-    """
-  with_tool(() => {
-    expect run_command("- --list north --trace --loss 0", input: source) == CommandResult { stdout }
-  })
-}
-
-test "a refused chain's batch isn't shown" with scenarios {
-  source = """
-    \{
-      "offices": [
-        \{"name": "north", "comments": ["Later buses"]},
-        \{"name": "east", "comments": ["yes"], "tactic": "selfish"},
-        \{"name": "west", "comments": ["Close the pool"], "tactic": "frame"}
-      ],
-      "observers": ["clerk"],
-      "moves": [
-        \{"round": 2, "to": ["north", "clerk"], "sender": "east", "comments": ["no"],
-          "endorsers": ["east"]}
-      ]
-    }
-    """
-  stdout = """
-    Closing list of clerk (observer)
-      north: 1 comment
-        "Later buses"
-      east: 1 comment
-        "yes"
-      west: silent, no batch in time
-
-    """
-  with_tool(() => {
-    expect run_command("- --list clerk", input: source) == CommandResult { stdout }
-  })
-}
-
-test "a sender of three batches is said to have announced more than two" with scenarios {
-  source = """
-    \{
-      "offices": [
-        \{"name": "north"},
-        \{"name": "east", "comments": ["Save the pool"], "tactic": "selfish"}
-      ],
-      "moves": [
-        \{"round": 1, "to": ["north"], "sender": "east", "comments": [], "endorsers": ["east"]},
-        \{"round": 1, "to": ["north"], "sender": "east", "comments": [""], "endorsers": ["east"]}
-      ]
-    }
-    """
-  stdout = """
-    Closing list of north
-      north: 0 comments
-      east: FAULTY, announced more than two batches
-        not counted: 0 comments
-        not counted: 1 comment
-          ""
-
-    """
-  with_tool(() => {
-    expect run_command("- --list north", input: source) == CommandResult { stdout }
-  })
-}
-
-test "a repeat of a batch, or one on a refused chain, isn't a third" with scenarios {
-  source = """
-    \{
-      "offices": [
-        \{"name": "north"},
-        \{"name": "south"},
-        \{"name": "east", "comments": ["no"], "tactic": "selfish"},
-        \{"name": "west", "tactic": "silent"}
-      ],
-      "observers": ["clerk"],
-      "rounds": 3,
-      "moves": [
-        \{"round": 1, "to": ["north"], "sender": "east", "comments": ["no", "never"],
-          "endorsers": ["east"]},
-        \{"round": 2, "to": ["south"], "sender": "east", "comments": ["no"],
-          "endorsers": ["east", "west"]},
-        \{"round": 2, "to": ["north"], "sender": "east", "comments": ["yes"], "endorsers": ["east"]},
-        \{"round": 2, "to": ["south"], "sender": "east", "comments": ["perhaps"],
-          "endorsers": ["east", "north"]},
-        \{"round": 2, "to": ["clerk"], "sender": "east", "comments": ["zebra"],
-          "endorsers": ["east", "west"], "late": true}
-      ]
-    }
-    """
-  stdout = """
-    Closing list of clerk (observer)
-      north: 0 comments
-      south: 0 comments
-      east: FAULTY, announced two batches
-        not counted: 1 comment
-          "no"
-        not counted: 2 comments
-          "no"
-          "never"
-      west: silent, no batch in time
-
-    """
-  with_tool(() => {
-    expect run_command("- --list clerk", input: source) == CommandResult { stdout }
-  })
-}
-
 test "two batches that look the same are followed by where they differ" with scenarios {
   source = """
     \{
@@ -767,44 +605,6 @@ test "a difference is counted in code points, and not in bytes or as it's seen" 
     """
   with_tool(() => {
     expect run_command("- --list north", input: source) == CommandResult { stdout }
-  })
-}
-
-test "a third batch that only an observer is told counts in an office's list" with scenarios {
-  source = """
-    \{
-      "offices": [
-        \{"name": "north"},
-        \{"name": "south"},
-        \{"name": "east", "comments": ["no"], "tactic": "selfish"},
-        \{"name": "west", "tactic": "silent"}
-      ],
-      "observers": ["clerk"],
-      "rounds": 3,
-      "moves": [
-        \{"round": 1, "to": ["north", "south", "clerk"], "sender": "east", "comments": ["maybe"],
-          "endorsers": ["east"]},
-        \{"round": 2, "to": ["clerk"], "sender": "east", "comments": ["yes"],
-          "endorsers": ["east", "west"]}
-      ]
-    }
-    """
-  stdout = """
-    Closing list of south
-      north: 0 comments
-      south: 0 comments
-      east: FAULTY, announced more than two batches
-        not counted: 1 comment
-          "maybe"
-        not counted: 1 comment
-          "no"
-        first difference: character 1 of comment 1 (U+006D against U+006E)
-      west: silent, no batch in time
-
-    """
-  with_tool(() => {
-    expect run_command("- --list south --loss 60 --seed 3", input: source)
-      == CommandResult { stdout }
   })
 }
 

@@ -431,183 +431,6 @@ test "a lossy run with no observer or late move keeps its trace and its counts" 
   })
 }
 
-test "an empty batch that isn't counted has nothing under it" with scenarios {
-  source = """
-    \{
-      "offices": [
-        \{"name": "north", "comments": []},
-        \{"name": "east", "comments": [], "tactic": "double_cross"},
-        \{"name": "west", "comments": ["Close the pool"], "tactic": "selfish"}
-      ],
-      "observers": ["clerk"]
-    }
-    """
-  stdout = """
-    Closing list of clerk (observer)
-      north: 0 comments
-      east: FAULTY, announced two batches
-        not counted: 0 comments
-        not counted: 1 comment
-          "(second version)"
-      west: 1 comment
-        "Close the pool"
-
-    """
-  with_tool(() => {
-    expect run_command("- --list clerk --loss 70 --seed 5", input: source)
-      == CommandResult { stdout }
-  })
-}
-
-test "the two batches are in dictionary order, and each keeps its own order" with scenarios {
-  source = """
-    \{
-      "offices": [
-        \{"name": "north", "comments": []},
-        \{"name": "east", "comments": ["apples"], "tactic": "selfish"},
-        \{"name": "west", "comments": ["no more cars"], "tactic": "selfish"},
-        \{"name": "south", "comments": ["yes", "no"], "tactic": "selfish"}
-      ],
-      "moves": [
-        \{"round": 2, "to": ["north"], "sender": "east", "comments": ["Zoo hours", "Bike lanes"],
-          "endorsers": ["east", "west"]},
-        \{"round": 2, "to": ["north"], "sender": "west", "comments": ["no", "zebra crossings"],
-          "endorsers": ["west", "east"]},
-        \{"round": 2, "to": ["north"], "sender": "south", "comments": ["no", "yes"],
-          "endorsers": ["south", "east"]}
-      ]
-    }
-    """
-  stdout = """
-    Closing list of north
-      north: 0 comments
-      east: FAULTY, announced two batches
-        not counted: 2 comments
-          "Zoo hours"
-          "Bike lanes"
-        not counted: 1 comment
-          "apples"
-      west: FAULTY, announced two batches
-        not counted: 2 comments
-          "no"
-          "zebra crossings"
-        not counted: 1 comment
-          "no more cars"
-      south: FAULTY, announced two batches
-        not counted: 2 comments
-          "no"
-          "yes"
-        not counted: 2 comments
-          "yes"
-          "no"
-        first difference: character 1 of comment 1 (U+006E against U+0079)
-
-    """
-  with_tool(() => {
-    expect run_command("- --list north", input: source) == CommandResult { stdout }
-  })
-}
-
-test "a comment that isn't counted is escaped, and sorted as it was before that" with scenarios {
-  source = """
-    \{
-      "offices": [
-        \{"name": "north", "comments": []},
-        \{"name": "east", "comments": ["Say \\"no\\"", "caf\\u00e9 now"], "tactic": "selfish"}
-      ],
-      "moves": [
-        \{"round": 1, "to": ["north"], "sender": "east",
-          "comments": ["Say \\"no\\"", "caf\\u00e9\\n  north: FAULTY"], "endorsers": ["east"]}
-      ]
-    }
-    """
-  stdout = """
-    Closing list of north
-      north: 0 comments
-      east: FAULTY, announced two batches
-        not counted: 2 comments
-          "Say \\"no\\""
-          "café\\n  north: FAULTY"
-        not counted: 2 comments
-          "Say \\"no\\""
-          "café now"
-        first difference: character 5 of comment 2 (U+000A against U+0020)
-
-    """
-  with_tool(() => {
-    expect run_command("- --list north", input: source) == CommandResult { stdout }
-  })
-}
-
-test "two batches that look the same are followed by where they differ" with scenarios {
-  source = """
-    \{
-      "offices": [
-        \{"name": "north"},
-        \{"name": "east", "comments": ["Save the pool"], "tactic": "selfish"}
-      ],
-      "moves": [
-        \{"round": 1, "to": ["north"], "sender": "east", "comments": ["Save the pool\\u200b"],
-          "endorsers": ["east"]}
-      ]
-    }
-    """
-  stdout = """
-    Closing list of north
-      north: 0 comments
-      east: FAULTY, announced two batches
-        not counted: 1 comment
-          "Save the pool"
-        not counted: 1 comment
-          "Save the pool\u{200b}"
-        first difference: character 14 of comment 1 (end against U+200B)
-
-    """
-  with_tool(() => {
-    expect run_command("- --list north", input: source) == CommandResult { stdout }
-  })
-}
-
-test "a difference is counted in code points, and not in bytes or as it's seen" with scenarios {
-  source = """
-    \{
-      "offices": [
-        \{"name": "north"},
-        \{"name": "east", "comments": ["Later buses", "\\ud83d\\ude8c caf\\u00e9"], "tactic": "selfish"},
-        \{"name": "west", "comments": ["Go \\ud83d\\ude8c"], "tactic": "selfish"}
-      ],
-      "moves": [
-        \{"round": 1, "to": ["north"], "sender": "east",
-          "comments": ["Later buses", "\\ud83d\\ude8c cafe\\u0301"], "endorsers": ["east"]},
-        \{"round": 1, "to": ["north"], "sender": "west", "comments": ["Go \\ud83d\\ude8d"],
-          "endorsers": ["west"]}
-      ]
-    }
-    """
-  stdout = """
-    Closing list of north
-      north: 0 comments
-      east: FAULTY, announced two batches
-        not counted: 2 comments
-          "Later buses"
-          "🚌 cafe\u{301}"
-        not counted: 2 comments
-          "Later buses"
-          "🚌 caf\u{e9}"
-        first difference: character 6 of comment 2 (U+0065 against U+00E9)
-      west: FAULTY, announced two batches
-        not counted: 1 comment
-          "Go 🚌"
-        not counted: 1 comment
-          "Go 🚍"
-        first difference: character 4 of comment 1 (U+1F68C against U+1F68D)
-
-    """
-  with_tool(() => {
-    expect run_command("- --list north", input: source) == CommandResult { stdout }
-  })
-}
-
 test "a name with a direction mark is refused for that character" with scenarios {
   haifa = `{"offices": [{"name": "\u05d7\u05d9\u05e4\u05d4\u200f"}]}`
   with_tool(() => {

@@ -61,6 +61,17 @@ test "comments keep their order, repeats, case and spaces, wherever the file has
   expect plan.moves.map(sent => sent.chain.announcement.batch) == [written, written]
 }
 
+test "a comment may be written with JSON's escapes" {
+  source = `
+    {"offices": [{"name": "a", "comments": [
+      "Say \"no\"\n", "caf\u00e9", "cafe\u0301", "pool\u200b", "\ud83d\ude8c \ud83d\ude8d", "x\u202ey"
+    ]}]}
+    `
+  written =
+    batch_of(["Say \"no\"\n", "caf\u{e9}", "cafe\u{301}", "pool\u{200b}", "🚌 🚍", "x\u{202e}y"])
+  expect parse(source).plan.roles == [:honest(written)]
+}
+
 test "a generated file is read as it was written" (draft: Draft) {
   expect parse(draft.file()) == Scenario { names: draft.names(), plan: draft.plan() }
 }

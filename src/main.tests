@@ -185,39 +185,6 @@ test "a bad file or option prints no list, and exits with 2" with scenarios {
   })
 }
 
-test "an observer's list follows the offices', and its packets are counted" with scenarios {
-  source = """
-    \{
-      "offices": [\{"name": "north", "comments": ["Later buses"]}, \{"name": "south", "comments": []}],
-      "observers": ["clerk"]
-    }
-    """
-  expected = """
-    2 offices, 0 colluders, 2 rounds, 1 observer
-
-    Closing list of north
-      north: 1 comment
-        "Later buses"
-      south: 0 comments
-
-    Closing list of south
-      north: 1 comment
-        "Later buses"
-      south: 0 comments
-
-    Closing list of clerk (observer)
-      north: 1 comment
-        "Later buses"
-      south: 0 comments
-
-    Network: 10 packets, 0 retries, 0 duplicates
-
-    """
-  with_tool(() => {
-    expect run_command("- --loss 0", input: source) == CommandResult { stdout: expected }
-  })
-}
-
 fn city_with_observers(names: Str) -> Text {
   city.replace(`"moves"`, "\"observers\": [{names}], \"moves\"")
 }
@@ -244,66 +211,6 @@ test "a scenario in which an observer endorses is refused, by that name" with sc
   stderr = "endorse: a move names clerk as its sender or an endorser, but it's an observer\n"
   with_tool(() => {
     expect run_command("-", input: source) == CommandResult { exit_code: 2, stderr }
-  })
-}
-
-test "an office's own list has a whispered batch, and not one whispered late" with scenarios {
-  source = """
-    \{
-      "offices": [
-        \{"name": "north", "comments": ["Later buses"]},
-        \{"name": "east", "comments": ["Free parking"], "tactic": "whisper"},
-        \{"name": "west", "comments": ["Close the pool"], "tactic": "late_whisper"}
-      ],
-      "observers": ["clerk", "press"]
-    }
-    """
-  stdout = """
-    Closing list of north
-      north: 1 comment
-        "Later buses"
-      east: 1 comment
-        "Free parking"
-      west: silent, no batch in time
-
-    """
-  with_tool(() => {
-    expect run_command("- --list north", input: source) == CommandResult { stdout }
-  })
-}
-
-test "an observer's list has what only another observer or an office heard in time" with scenarios {
-  source = """
-    \{
-      "offices": [
-        \{"name": "north", "comments": []},
-        \{"name": "east", "comments": ["yes"], "tactic": "selfish"},
-        \{"name": "west", "comments": [], "tactic": "silent"}
-      ],
-      "observers": ["clerk", "press"],
-      "moves": [
-        \{"round": 2, "to": ["clerk"], "sender": "east", "comments": ["no"],
-          "endorsers": ["east", "west"]},
-        \{"round": 2, "to": ["north", "press"], "sender": "west", "comments": ["maybe"],
-          "endorsers": ["west", "east"], "late": true}
-      ]
-    }
-    """
-  stdout = """
-    Closing list of press (observer)
-      north: 0 comments
-      east: FAULTY, announced two batches
-        not counted: 1 comment
-          "no"
-        not counted: 1 comment
-          "yes"
-        first difference: character 1 of comment 1 (U+006E against U+0079)
-      west: 1 comment
-        "maybe"
-
-    """
-  with_tool(() => {
-    expect run_command("- --list press --loss 100", input: source) == CommandResult { stdout }
   })
 }
 

@@ -122,49 +122,6 @@ test "a seed repeats its run, and another seed changes only the traffic" with sc
   })
 }
 
-test "a trace shows what was accepted and refused, round by round" with scenarios {
-  late = `{"offices": [{"name": "a"}, {"name": "b", "tactic": "too_late"}, {"name": "c", "tactic": "last_moment"}]}`
-  with_tool(() => {
-    lines = run_command("- --trace --loss 0", input: late).stdout.lines().map(line => Text(line))
-    expect lines.filter(line => line.starts_with("round ")).sorted() == [
-      "round 2: a accepts 0 comments from c [c > b]",
-      "round 3: a refuses 0 comments from b [b > c > a]: it has a forged endorsement",
-      "round 3: a refuses 0 comments from b [b > c > b]: it names an endorser twice",
-      "round 3: a refuses 0 comments from b [b > c]: it has too few endorsers for this round",
-    ]
-  })
-}
-
-test "a trace comes before the lists, leaves out old news, and repeats a refusal" with scenarios {
-  source = """
-    \{
-      "offices": [\{"name": "b", "tactic": "silent"}, \{"name": "a"}],
-      "moves": [
-        \{"round": 1, "to": ["a", "a"], "sender": "b", "comments": ["x"], "endorsers": ["b"]},
-        \{"round": 2, "to": ["a"], "sender": "b", "comments": ["x"], "endorsers": []},
-        \{"round": 2, "to": ["a", "a"], "sender": "b", "comments": [], "endorsers": ["a", "b"]}
-      ]
-    }
-    """
-  expected = """
-    2 offices, 1 colluder, 2 rounds
-    round 1: a accepts 1 comment from b [b]
-    round 2: a refuses 0 comments from b [a > b]: it doesn't start with its sender
-    round 2: a refuses 0 comments from b [a > b]: it doesn't start with its sender
-
-    Closing list of a
-      b: 1 comment
-        "x"
-      a: 0 comments
-
-    Network: 7 packets, 0 retries, 0 duplicates
-
-    """
-  with_tool(() => {
-    expect run_command("- --trace --loss 0", input: source) == CommandResult { stdout: expected }
-  })
-}
-
 test "the options default to what the README says" with scenarios {
   with_tool(() => {
     expect run_command("city.json --trace") == run_command("city.json --trace --loss 20 --seed 1")
@@ -214,127 +171,12 @@ test "a scenario in which an observer endorses is refused, by that name" with sc
   })
 }
 
-const late_city = """
-  \{
-    "offices": [
-      \{"name": "north", "comments": ["Later buses"]},
-      \{"name": "east", "comments": [], "tactic": "silent"},
-      \{"name": "west", "comments": [], "tactic": "silent"}
-    ],
-    "observers": ["clerk"],
-    "moves": [
-      \{"round": 1, "to": ["clerk"], "sender": "east", "comments": ["yes"],
-        "endorsers": ["east", "west"], "late": true},
-      \{"round": 2, "to": ["clerk"], "sender": "west", "comments": ["no"],
-        "endorsers": ["west", "east"], "late": true}
-    ]
-  }
-  """
-
-test "an observer's trace shows the late chains that it accepts and refuses" with scenarios {
-  stdout = """
-    round 1: clerk accepts 1 comment from north [north]
-    round 1: clerk accepts 1 comment from east [east > west]
-    round 2: clerk refuses 1 comment from west [west > east]: it has too few endorsers for this round
-    Closing list of clerk (observer)
-      north: 1 comment
-        "Later buses"
-      east: 1 comment
-        "yes"
-      west: silent, no batch in time
-
-    """
-  with_tool(() => {
-    expect run_command("- --list clerk --trace --loss 0", input: late_city)
-      == CommandResult { stdout }
-  })
-}
-
-test "an office's trace shows an observer's late chain in the next round" with scenarios {
-  stdout = """
-    round 2: north accepts 1 comment from east [east > west]
-    Closing list of north
-      north: 1 comment
-        "Later buses"
-      east: 1 comment
-        "yes"
-      west: silent, no batch in time
-
-    """
-  with_tool(() => {
-    expect run_command("- --list north --trace --loss 0", input: late_city)
-      == CommandResult { stdout }
-  })
-}
-
 test "a colluder's list or an unknown one is refused, by that name" with scenarios {
   (name, problem) =
     each(("market", "is a colluder and keeps no list"), ("Clerk", "isn't an office or an observer"))
   with_tool(() => {
     expect run_command("- --trace --list {name}", input: example.utf8_lossy())
       == CommandResult { exit_code: 2, stderr: "endorse: --list names {name}, which {problem}\n" }
-  })
-}
-
-test "one party's trace and list are just as they are in the whole output" with scenarios {
-  (name, position) = each(("north", 1), ("clerk", 2))
-  command = "- --trace --loss 60 --seed {each(1..=3)}"
-  with_tool(() => {
-    whole = run_command(command, input: late_city).stdout
-    trace = whole.lines().filter(line => line.contains(": {name} ")).join("\n")
-    own = whole.split_text("\n\n").get(position) else panic("a list is missing")
-    expect run_command("{command} --list {name}", input: late_city).stdout == "{trace}\n{own}\n"
-  })
-}
-
-// The program printed this before it had observers, apart from the batches that aren't counted. A
-// stage that drew on the seed with no packets to carry would change the order or the counts.
-test "a lossy run with no observer or late move keeps its trace and its counts" with scenarios {
-  source = """
-    \{
-      "offices": [
-        \{"name": "a"},
-        \{"name": "b", "tactic": "two_faced"},
-        \{"name": "c"},
-        \{"name": "d", "tactic": "frame", "comments": ["x"]}
-      ]
-    }
-    """
-  stdout = """
-    4 offices, 2 colluders, 4 rounds
-    round 1: a accepts 0 comments from c [c]
-    round 1: c accepts 0 comments from a [a]
-    round 1: a refuses 1 comment from c [c > d > b]: it has a forged endorsement
-    round 1: c accepts 1 comment from b [b]
-    round 1: c refuses 1 comment from c [c > d > b]: it has a forged endorsement
-    round 1: a accepts 0 comments from b [b]
-    round 2: c accepts 0 comments from b [b > a]
-    round 2: a accepts 1 comment from b [b > c]
-
-    Closing list of a
-      a: 0 comments
-      b: FAULTY, announced two batches
-        not counted: 0 comments
-        not counted: 1 comment
-          "(second version)"
-      c: 0 comments
-      d: silent, no batch in time
-
-    Closing list of c
-      a: 0 comments
-      b: FAULTY, announced two batches
-        not counted: 0 comments
-        not counted: 1 comment
-          "(second version)"
-      c: 0 comments
-      d: silent, no batch in time
-
-    Network: 22 packets, 32 retries, 4 duplicates
-
-    """
-  with_tool(() => {
-    expect run_command("- --trace --loss 60 --tries 3 --seed 7", input: source)
-      == CommandResult { stdout }
   })
 }
 

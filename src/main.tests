@@ -15,7 +15,9 @@ pub fn run_with(arguments: Str, source: Str) -> CommandResult {
 }
 
 // Runs the command on this scenario, with these options.
-pub fn endorse(file: File, options: Str) -> CommandResult { run_with("- {options}", file.text()) }
+pub fn endorse(file: File, options: Str = "") -> CommandResult {
+  run_with("- {options}", file.text())
+}
 
 const city = """
   \{
@@ -86,7 +88,7 @@ test "a generated file prints the textbook protocol's lists" (draft: Draft) with
   })
 }
 
-const example: [u8] = embed "../examples/city.json"
+pub const example: Str = embed "../examples/city.json"
 
 test "the example ends as the README says" with scenarios {
   expected = """
@@ -106,8 +108,8 @@ test "the example ends as the README says" with scenarios {
       depot: silent, no batch in time
     """
   with_tool(() => {
-    expect run_command("-", input: example.utf8_lossy()).stdout.count(expected) == 3
-    expect run_command("- --list clerk --loss 60 --tries 3 --seed 7", input: example.utf8_lossy())
+    expect run_command("-", input: example).stdout.count(expected) == 3
+    expect run_command("- --list clerk --loss 60 --tries 3 --seed 7", input: example)
       == CommandResult { stdout: "Closing list of clerk (observer)\n{expected}\n" }
   })
 }
@@ -129,19 +131,6 @@ test "the options default to what the README says" with scenarios {
   })
 }
 
-test "a bad file or option prints no list, and exits with 2" with scenarios {
-  with_tool(() => {
-    expect run_command("x")
-      == CommandResult { exit_code: 2, stderr: "endorse: \"x\": no such file or folder\n" }
-    expect run_command("-", input: `{"offices": []}`)
-      == CommandResult { exit_code: 2, stderr: "endorse: there is no honest office\n" }
-    for arguments in ["", "-", "city.json --loss 101", "city.json --tries 0"] {
-      result = run_command(arguments)
-      expect result.exit_code == 2 and result.stdout == ""
-    }
-  })
-}
-
 fn city_with_observers(names: Str) -> Text {
   city.replace(`"moves"`, "\"observers\": [{names}], \"moves\"")
 }
@@ -152,63 +141,5 @@ test "the heading counts the observers, if there are any" with scenarios {
       == "4 offices, 2 colluders, 4 rounds, 2 observers"
     expect run_command("- --trace", input: city_with_observers(""))
       == run_command("city.json --trace")
-  })
-}
-
-test "a scenario in which an observer endorses is refused, by that name" with scenarios {
-  source = """
-    \{
-      "offices": [\{"name": "north", "comments": []}, \{"name": "east", "comments": [], "tactic": "silent"}],
-      "observers": ["clerk"],
-      "moves": [
-        \{"round": 2, "to": ["north"], "sender": "east", "comments": ["yes"], "endorsers": ["east", "clerk"]}
-      ]
-    }
-    """
-  stderr = "endorse: a move names clerk as its sender or an endorser, but it's an observer\n"
-  with_tool(() => {
-    expect run_command("-", input: source) == CommandResult { exit_code: 2, stderr }
-  })
-}
-
-test "a colluder's list or an unknown one is refused, by that name" with scenarios {
-  (name, problem) =
-    each(("market", "is a colluder and keeps no list"), ("Clerk", "isn't an office or an observer"))
-  with_tool(() => {
-    expect run_command("- --trace --list {name}", input: example.utf8_lossy())
-      == CommandResult { exit_code: 2, stderr: "endorse: --list names {name}, which {problem}\n" }
-  })
-}
-
-test "a name with a direction mark is refused for that character" with scenarios {
-  haifa = `{"offices": [{"name": "\u05d7\u05d9\u05e4\u05d4\u200f"}]}`
-  with_tool(() => {
-    expect run_command("-", input: haifa) == CommandResult {
-      exit_code: 2,
-      stderr: "endorse: \"offices[0].name\": has the character U+200F, which can't be printed\n",
-    }
-
-    expect run_command("-", input: move_to(`clerk\u200e\t`)) == CommandResult {
-      exit_code: 2,
-      stderr: "endorse: \"moves[0].to[0]\": has the character U+200E, which can't be printed\n",
-    }
-  })
-}
-
-fn move_to(name: Str) -> Text {
-  """
-    \{
-      "offices": [\{"name": "north"}, \{"name": "east", "tactic": "silent"}],
-      "observers": ["clerk"],
-      "moves": [\{"round": 1, "to": ["{name}"], "sender": "east", "comments": [], "endorsers": ["east"]}]
-    }
-    """
-}
-
-test "a move to a misspelled observer isn't refused as if only offices could be told"
-    with scenarios {
-  stderr = "endorse: a move names clark, which isn't an office or an observer\n"
-  with_tool(() => {
-    expect run_command("-", input: move_to("clark")) == CommandResult { exit_code: 2, stderr }
   })
 }

@@ -1,40 +1,49 @@
-// These tests run the real main on a simulated machine.
+// These tests run the real main on a simulated machine. So do those in command/, which has a file
+// for each subject.
 import server/scenarios { CommandResult, run_command }
 import ./testing/cities { Draft }
-import ./testing/files { File }
+import ./testing/files { File, colluder, honest, send }
 import ./testing/textbook
 
-// Runs the command with this text on its standard input, and in the file city.json.
-pub fn run_with(arguments: Str, source: Str) -> CommandResult {
+with scenarios
+
+pub const example: Str = embed "../examples/city.json"
+
+// Runs the command with `input` on its standard input, and `saved` in the file city.json.
+pub fn run_main(arguments: Str, input: Str = "", saved: Str = "") -> CommandResult {
   var result = CommandResult {}
-  scenarios.run(main, autostart: false, files: [("city.json", source)], () => {
-    result = run_command(arguments, input: source)
+  scenarios.run(main, autostart: false, files: [("city.json", saved)], () => {
+    result = run_command(arguments, input)
   })
 
   result
 }
 
-// Runs the command on this scenario, with these options.
+// Runs the command with these options, and this scenario on its standard input.
 pub fn endorse(file: File, options: Str = "") -> CommandResult {
-  run_with("- {options}", file.text())
+  run_main("- {options}", input: file.text())
 }
 
-const city = """
-  \{
-    "offices": [
-      \{"name": "north", "comments": ["More benches", "Fewer cars"]},
-      \{"name": "south"},
-      \{"name": "east", "tactic": "silent"},
-      \{"name": "west", "tactic": "silent"}
+// East tells north one batch in the first round, and south the other in the second.
+fn city_told(one: [Text], other: [Text]) -> File {
+  File {
+    offices: [
+      honest("north", ["More benches", "Fewer cars"]),
+      honest("south"),
+      colluder("east", "silent"),
+      colluder("west", "silent"),
     ],
-    "moves": [
-      \{"round": 1, "to": ["north"], "sender": "east", "comments": ["x"], "endorsers": ["east"]},
-      \{"round": 2, "to": ["south"], "sender": "east", "comments": ["y"], "endorsers": ["east", "west"]}
-    ]
+    moves: [
+      send(one, round: 1, to: ["north"], endorsers: ["east"]),
+      send(other, round: 2, to: ["south"], endorsers: ["east", "west"]),
+    ],
   }
-  """
+}
 
-const list = """
+const city = city_told(["x"], ["y"])
+
+// The entries in each list of that city.
+const city_entries = """
     north: 2 comments
       "More benches"
       "Fewer cars"
@@ -48,49 +57,49 @@ const list = """
     west: silent, no batch in time
   """
 
-fn output(traffic: Str) -> CommandResult {
-  lists = "Closing list of north\n{list}\n\nClosing list of south\n{list}"
+// All that the command prints for that city, if the network's counts are these.
+fn city_output(traffic: Str) -> CommandResult {
+  lists = "Closing list of north\n{city_entries}\n\nClosing list of south\n{city_entries}"
   CommandResult { stdout: "4 offices, 2 colluders, 4 rounds\n\n{lists}\n\nNetwork: {traffic}\n" }
 }
 
-fn with_tool(scene: fn()) {
-  scenarios.run(main, autostart: false, files: [("city.json", city)], scene)
+test "every honest office's list is printed, from a file or standard input" {
+  expect run_main("city.json --loss 0", saved: city.text())
+    == city_output("20 packets, 0 retries, 0 duplicates")
+  expect endorse(city, "--loss 100 --tries 3")
+    == city_output("20 packets, 40 retries, 0 duplicates")
 }
 
-test "every honest office's list is printed, from a file or standard input" with scenarios {
-  with_tool(() => {
-    expect run_command("city.json --loss 0") == output("20 packets, 0 retries, 0 duplicates")
-    expect run_command("- --loss 100 --tries 3", input: city)
-      == output("20 packets, 40 retries, 0 duplicates")
-  })
+test "the heading counts the observers, if there are any" {
+  expect endorse(File { ..city, observers: ["press", "clerk"] }).stdout.cut('\n').0
+    == "4 offices, 2 colluders, 4 rounds, 2 observers"
+  expect endorse(File { ..city, observers: [] }, "--trace") == endorse(city, "--trace")
 }
 
-test "a sender who announces the same comments in two orders is faulty" with scenarios {
-  reordered = city.replace(`["x"]`, `["x", "y"]`).replace(`["y"]`, `["y", "x"]`)
-  stdout = output("20 packets, 0 retries, 0 duplicates").stdout
+test "a sender who announces the same comments in two orders is faulty" {
+  stdout = city_output("20 packets, 0 retries, 0 duplicates").stdout
     .replace("1 comment\n      \"x\"", "2 comments\n      \"x\"\n      \"y\"")
     .replace("1 comment\n      \"y\"", "2 comments\n      \"y\"\n      \"x\"")
-  repeated = city.replace(`["x"]`, `["y", "x"]`).replace(`["y"]`, `["y", "x"]`)
-  with_tool(() => {
-    expect run_command("- --loss 0", input: reordered) == CommandResult { stdout }
-    expect run_command("-", input: repeated).stdout
-        .count("east: 2 comments\n    \"y\"\n    \"x\"\n")
-      == 2
-  })
+  expect endorse(city_told(["x", "y"], ["y", "x"]), "--loss 0") == CommandResult { stdout }
+
+  repeated = endorse(city_told(["y", "x"], ["y", "x"])).stdout
+  expect repeated.count("east: 2 comments\n    \"y\"\n    \"x\"\n") == 2
 }
 
-test "a generated file prints the textbook protocol's lists" (draft: Draft) with scenarios {
-  with_tool(() => {
-    result = run_command("-", input: draft.file())
-    expect result.exit_code == 0 and result.stderr == ""
-    expect result.stdout.cut('\n').1?.cut_text("\nNetwork: ").0
-      == textbook.printed_lists(draft.plan(), draft.names())
-  })
+test "a seed repeats its run, and another seed changes only the traffic" {
+  first = endorse(city, "--loss 50 --seed 1")
+  other = endorse(city, "--loss 50 --seed 2")
+  expect endorse(city, "--loss 50 --seed 1") == first
+  expect other != first
+  expect other.stdout.cut_text("Network").0 == first.stdout.cut_text("Network").0
 }
 
-pub const example: Str = embed "../examples/city.json"
+test "the options default to what the README says" {
+  expect endorse(city, "--trace") == endorse(city, "--trace --loss 20 --seed 1")
+  expect endorse(city, "--loss 100") == city_output("20 packets, 60 retries, 0 duplicates")
+}
 
-test "the example ends as the README says" with scenarios {
+test "the example ends as the README says" {
   expected = """
       library: 2 comments
         "More benches in the park"
@@ -107,39 +116,14 @@ test "the example ends as the README says" with scenarios {
         "A new tram line"
       depot: silent, no batch in time
     """
-  with_tool(() => {
-    expect run_command("-", input: example).stdout.count(expected) == 3
-    expect run_command("- --list clerk --loss 60 --tries 3 --seed 7", input: example)
-      == CommandResult { stdout: "Closing list of clerk (observer)\n{expected}\n" }
-  })
+  expect run_main("-", input: example).stdout.count(expected) == 3
+  expect run_main("- --list clerk --loss 60 --tries 3 --seed 7", input: example)
+    == CommandResult { stdout: "Closing list of clerk (observer)\n{expected}\n" }
 }
 
-test "a seed repeats its run, and another seed changes only the traffic" with scenarios {
-  with_tool(() => {
-    first = run_command("city.json --loss 50 --seed 1")
-    other = run_command("city.json --loss 50 --seed 2")
-    expect run_command("city.json --loss 50 --seed 1") == first
-    expect other != first
-    expect other.stdout.cut_text("Network").0 == first.stdout.cut_text("Network").0
-  })
-}
-
-test "the options default to what the README says" with scenarios {
-  with_tool(() => {
-    expect run_command("city.json --trace") == run_command("city.json --trace --loss 20 --seed 1")
-    expect run_command("city.json --loss 100") == output("20 packets, 60 retries, 0 duplicates")
-  })
-}
-
-fn city_with_observers(names: Str) -> Text {
-  city.replace(`"moves"`, "\"observers\": [{names}], \"moves\"")
-}
-
-test "the heading counts the observers, if there are any" with scenarios {
-  with_tool(() => {
-    expect run_command("-", input: city_with_observers(`"press", "clerk"`)).stdout.cut('\n').0
-      == "4 offices, 2 colluders, 4 rounds, 2 observers"
-    expect run_command("- --trace", input: city_with_observers(""))
-      == run_command("city.json --trace")
-  })
+test "a generated file prints the textbook protocol's lists" (draft: Draft) {
+  result = run_main("-", input: draft.file())
+  expect result.exit_code == 0 and result.stderr == ""
+  expect result.stdout.cut('\n').1?.cut_text("\nNetwork: ").0
+    == textbook.printed_lists(draft.plan(), draft.names())
 }

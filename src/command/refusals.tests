@@ -1,7 +1,7 @@
 // What the command says when it refuses a scenario or an option. scenario.tests has the rest of the
 // ways in which a file can be wrong.
 import server/scenarios { CommandResult }
-import ../main { endorse, example, run_with }
+import ../main { endorse, example, run_main }
 import ../testing/files { File, FileMove, colluder, honest, send }
 
 with scenarios
@@ -20,15 +20,10 @@ fn with_move(move: FileMove) -> File {
 }
 
 test "a bad file or option prints no list, and exits with 2" {
-  expect run_with("x", example) == refusal(`"x": no such file or folder`)
+  expect run_main("x") == refusal(`"x": no such file or folder`)
   expect endorse(File { offices: [] }) == refusal("there is no honest office")
-  for (arguments, source) in [
-    ("", example),
-    ("-", ""),
-    ("city.json --loss 101", example),
-    ("city.json --tries 0", example),
-  ] {
-    result = run_with(arguments, source)
+  for arguments in ["", "-", "city.json --loss 101", "city.json --tries 0"] {
+    result = run_main(arguments, saved: example)
     expect result.exit_code == 2 and result.stdout == ""
   }
 }
@@ -36,7 +31,7 @@ test "a bad file or option prints no list, and exits with 2" {
 test "a colluder's list or an unknown one is refused, by that name" {
   (name, problem) =
     each(("market", "is a colluder and keeps no list"), ("Clerk", "isn't an office or an observer"))
-  expect run_with("- --trace --list {name}", example)
+  expect run_main("- --trace --list {name}", input: example)
     == refusal("--list names {name}, which {problem}")
 }
 
@@ -54,7 +49,7 @@ test "a move to a misspelled observer isn't refused as if only offices could be 
 
 test "a name with a direction mark is refused for that character" {
   haifa = `{"offices": [{"name": "\u05d7\u05d9\u05e4\u05d4\u200f"}]}`
-  expect run_with("-", haifa)
+  expect run_main("-", input: haifa)
     == refusal(`"offices[0].name": has the character U+200F, which can't be printed`)
 
   move = send([], round: 1, to: ["clerk\u{200e}\t"], endorsers: ["east"])

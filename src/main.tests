@@ -70,6 +70,53 @@ test "every honest office's list is printed, from a file or standard input" {
     == city_output("20 packets, 40 retries, 0 duplicates")
 }
 
+test "a comment's tab, backslash or direction mark is printed as an escape" {
+  saved = File { offices: [honest("solo", ["a\tb", `back\slash`, "x\u{202e}y"])] }.text()
+  stdout = `
+    1 office, 0 colluders, 1 round
+
+    Closing list of solo
+      solo: 3 comments
+        "a\u{0009}b"
+        "back\\slash"
+        "x\u{202e}y"
+
+    Network: 0 packets, 0 retries, 0 duplicates
+
+    `
+  expect run_main("city.json", saved: saved) == CommandResult { stdout }
+}
+
+test "a batch that's too late isn't listed, even if every packet needs its last try" {
+  file = File {
+    offices: [
+      honest("north", ["Later buses"]),
+      honest("south"),
+      colluder("east", "too_late", ["Free parking"]),
+    ],
+  }
+
+  stdout = """
+    3 offices, 1 colluder, 3 rounds
+
+    Closing list of north
+      north: 1 comment
+        "Later buses"
+      south: 0 comments
+      east: silent, no batch in time
+
+    Closing list of south
+      north: 1 comment
+        "Later buses"
+      south: 0 comments
+      east: silent, no batch in time
+
+    Network: 11 packets, 22 retries, 0 duplicates
+
+    """
+  expect endorse(file, "--loss 100 --tries 3") == CommandResult { stdout }
+}
+
 test "the heading counts the observers, if there are any" {
   expect endorse(File { ..city, observers: ["press", "clerk"] }).stdout.cut('\n').0
     == "4 offices, 2 colluders, 4 rounds, 2 observers"

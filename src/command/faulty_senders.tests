@@ -174,3 +174,37 @@ test "a repeat of a batch, or one on a refused chain, isn't a third" {
     """
   expect endorse(file, "--list clerk") == CommandResult { stdout }
 }
+
+test "a further batch is accepted only if it comes before one of the first two" {
+  colluders: List<Text> = ["east", "west", "mill", "quay"]
+  file = File {
+    offices: [honest("north")] + colluders.map(name => colluder(name, "silent")),
+    moves: [
+      send(["d"], round: 1, to: ["north"], endorsers: colluders[..1]),
+      send(["c"], round: 2, to: ["north"], endorsers: colluders[..2]),
+      send(["b"], round: 3, to: ["north"], endorsers: colluders[..3]),
+      send(["a"], round: 4, to: ["north"], endorsers: colluders),
+      send(["e", "f"], round: 4, to: ["north"], endorsers: colluders),
+    ],
+  }
+
+  stdout = """
+    round 1: north accepts 1 comment from east [east]
+    round 2: north accepts 1 comment from east [east > west]
+    round 3: north accepts 1 comment from east [east > west > mill]
+    round 4: north accepts 1 comment from east [east > west > mill > quay]
+    Closing list of north
+      north: 0 comments
+      east: FAULTY, announced more than two batches
+        not counted: 1 comment
+          "a"
+        not counted: 1 comment
+          "b"
+        first difference: character 1 of comment 1 (U+0061 against U+0062)
+      west: silent, no batch in time
+      mill: silent, no batch in time
+      quay: silent, no batch in time
+
+    """
+  expect endorse(file, "--list north --trace --loss 0") == CommandResult { stdout }
+}

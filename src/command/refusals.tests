@@ -28,6 +28,28 @@ test "a bad file or option prints no list, and exits with 2" {
   }
 }
 
+test "a scenario with no more rounds than colluders is refused" {
+  offices = [honest("north"), colluder("east", "silent"), colluder("west", "silent")]
+  expect endorse(File { offices, rounds: 2 })
+    == refusal("with 2 colluders, rounds must be at least 3")
+}
+
+test "a misspelled field is refused, by that name" {
+  source = `{"offices": [{"name": "north"}, {"name": "east", "tactics": "silent"}]}`
+  expect run_main("-", input: source)
+    == refusal(`"offices[1]": line 1: tactics isn't allowed here. Did you mean tactic?`)
+}
+
+test "a late whisper with no observer is refused" {
+  expect endorse(File { offices: [honest("north"), colluder("east", "late_whisper")] })
+    == refusal("east plays late_whisper, but there is no observer")
+}
+
+test "an observer with an office's name is refused" {
+  file = File { offices: [honest("north"), honest("harbor")], observers: ["clerk", "harbor"] }
+  expect endorse(file) == refusal("an office and an observer are named harbor")
+}
+
 test "a colluder's list or an unknown one is refused, by that name" {
   (name, problem) =
     each(("market", "is a colluder and keeps no list"), ("Clerk", "isn't an office or an observer"))

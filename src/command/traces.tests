@@ -16,6 +16,35 @@ test "a trace shows what was accepted and refused, round by round" {
   ]
 }
 
+test "a trace gives each of the four reasons for refusing a chain" {
+  file = File {
+    offices: [honest("north"), colluder("east", "silent"), colluder("west", "silent")],
+    rounds: 4,
+    moves: [
+      FileMove {
+        ..send(["yes"], round: 1, to: ["north"], endorsers: ["west", "east"]),
+        sender: "east",
+      },
+      send(["yes"], round: 2, to: ["north"], endorsers: ["east", "east"]),
+      send(["yes"], round: 3, to: ["north"], endorsers: ["east", "west", "north"]),
+      send(["yes"], round: 4, to: ["north"], endorsers: ["east", "west"]),
+    ],
+  }
+
+  stdout = """
+    round 1: north refuses 1 comment from east [west > east]: it doesn't start with its sender
+    round 2: north refuses 1 comment from east [east > east]: it names an endorser twice
+    round 3: north refuses 1 comment from east [east > west > north]: it has a forged endorsement
+    round 4: north refuses 1 comment from east [east > west]: it has too few endorsers for this round
+    Closing list of north
+      north: 0 comments
+      east: silent, no batch in time
+      west: silent, no batch in time
+
+    """
+  expect endorse(file, "--list north --trace --loss 0") == CommandResult { stdout }
+}
+
 test "a trace comes before the lists, leaves out old news, and repeats a refusal" {
   file = File {
     offices: [colluder("b", "silent"), honest("a")],

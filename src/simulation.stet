@@ -1,32 +1,13 @@
 // Runs the honest offices and observers against the colluders, round by round, over a simulated
 // network.
-part agreement, evidence
+part simulation/plan, simulation/city, simulation/colluders
+part simulation/evidence, simulation/agreement
 
 import ./chains { Announcement, Batch, Chain, Flaw, OfficeId, Registry }
 import ./ledgers { Entry, Ledger, Response }
 import ./network { Network }
 import ./observers { Observer }
 import ./offices { Office }
-
-// An office's id, or an observer's. The observers' ids follow the offices'.
-pub type PartyId = Size
-
-pub type Role = honest(Batch) | colluder
-
-pub fn colluder_count(roles: [Role]) -> Size {
-  claim result == roles.count(role => role is not :honest(_))
-
-  roles.count(role => role is :colluder)
-}
-
-// The colluders send this chain to these parties in this round. They can write anything in it.
-// Their own names in it are genuine, since they share their keys. An honest office's name is
-// genuine only if that office has endorsed the announcement by then. A late move arrives at the
-// very end of its round, after the observers have passed things on.
-pub data Move { round: Int, to: List<PartyId>, chain: Chain, is_late: Bool = false }
-
-// An office's id is its position in `roles`.
-pub data Plan { roles: List<Role>, observer_count: Size = 0, rounds: Size, moves: List<Move> }
 
 // An entry for each sender, by its id.
 pub type ClosingList = List<Entry>
@@ -40,73 +21,6 @@ pub data Outcome { lists: List<ClosingList?>, events: List<Event> }
 
 // All that one party sends to another in one round.
 data Packet { to: PartyId, chains: Frozen<List<Chain>>, is_late: Bool = false }
-
-// A colluder follows no rules and keeps no state, so it has none in `offices`.
-type City {
-  roles: List<Role>,
-  offices: List<Office?>,
-  observers: List<Observer>,
-  registry: Registry,
-  round: Size,
-  events: List<Event> = [],
-}
-  claim are_seated(@offices, @roles)
-
-  // Only offices that exist have endorsed anything, and all are in the same round.
-  claim every id: OfficeId, announcement: Announcement {
-    id < @roles.size or not @registry.has(id, announcement)
-  }
-  claim every id in 0..@offices.size {
-    if @offices[id] is some(office) { office.round == @round }
-  }
-
-  // Among other things, an honest office's name is only on announcements that it has accepted.
-  claim every id in 0..@offices.size {
-    if @offices[id] is some(office) { office.is_sound(@registry) }
-  }
-
-  // The offices would accept in this round all that an observer has yet to pass on.
-  claim every observer in @observers { observer.is_sound(@round, @registry) }
-
-  // The events are a true and whole record of what each party has accepted, and when.
-  claim every event in @events { 1 <= event.round <= @round and @keeps_list(event.party) }
-  claim every id in 0..@offices.size {
-    every announcement: Announcement {
-      if @offices[id] is some(office) {
-        office.ledger.reflects(announcement, knew(@roles, @events, id, announcement, @round))
-      }
-    }
-  }
-  claim every at in 0..@observers.size {
-    every announcement: Announcement {
-      @observers[at].ledger.reflects(
-        announcement,
-        knew(@roles, @events, @roles.size + at, announcement, @round),
-      )
-    }
-  }
-  claim every id in 0..@roles.size {
-    every announcement: Announcement {
-      if @roles[id] is :honest(_) and @registry.has(id, announcement) {
-        knew(@roles, @events, id, announcement, @round - 1)
-      }
-    }
-  }
-  claim every event in @events {
-    if event.flaw is none { is_justified(event, @roles, @events) }
-  }
-
-// Whether there's an office for each honest role and no other, and it holds its own batch.
-spec fn are_seated(seats: [Office?], roles: [Role]) -> Bool {
-  seats.size == roles.size and every id in 0..roles.size {
-    match roles[id] {
-      :honest(batch) => seats[id] is some(office)
-        and office.id == id
-        and office.ledger.holds(Announcement { sender: id, batch })
-      :colluder => seats[id] is none
-    }
-  }
-}
 
 pub fn run(plan: Plan, edit network: Network) -> Outcome {
   // Every honest office and observer finishes with a list, which has an entry for every office.
@@ -241,20 +155,6 @@ pub fn run(plan: Plan, edit network: Network) -> Outcome {
   Outcome { lists, events: city.events }
 }
 
-fn City.new(roles: [Role], observer_count: Size) -> City {
-  claim result.roles == roles and result.round == 0 and result.is_settled()
-  claim result.observers.size == observer_count and result.events.is_empty()
-
-  registry = Registry.new()
-  var seats = List<Office?>()
-  for id, role in roles {
-    seats.push(if role is :honest(batch) { Office.new(id, batch) } else { none })
-  }
-
-  observers = List.filled(observer_count, Observer.new())
-  City { roles, offices: seats, observers, registry, round: 0 }
-}
-
 // The three stages of a round are the relays and moves, what the observers pass on, and the late
 // moves. Each stage's packets all arrive before the next begins.
 fn City.play_round(edit self, plan: Plan, edit network: Network) {
@@ -384,48 +284,6 @@ fn City.exchange(edit self, packets: [Packet], edit network: Network) {
   }
 }
 
-// Endorses the chains in the colluders' names, and returns the packets that carry them. It takes
-// just the moves that are late, or just those that aren't.
-fn City.collude(edit self, moves: [Move], is_late: Bool) -> List<Packet> {
-  proved require @is_settled()
-  claim @is_settled() and identical(self, City { ..old self, registry: @registry })
-  claim @registry.includes(old @registry)
-
-  // The moves are sent as they're written, and the colluders' names in them are genuine.
-  claim are_from(result, moves) and every packet in result { packet.is_late == is_late }
-  claim every move in moves {
-    if move.is_late == is_late { is_sent(move, result) and @has_signed(move.chain) }
-  }
-
-  var packets = List<Packet>()
-  for move in moves {
-    if move.is_late != is_late { continue }
-    @sign(move.chain)
-    chains = Frozen<List<Chain>>.of([move.chain])
-    for to in move.to { packets.push(Packet { to, chains, is_late }) }
-  }
-
-  packets
-}
-
-fn City.sign(edit self, chain: Chain) {
-  proved require @is_settled()
-  claim @is_settled() and identical(self, City { ..old self, registry: @registry })
-  claim @has_signed(chain) and @registry.includes(old @registry)
-
-  for endorser in chain.endorsers { @endorse_if_colluder(endorser, chain.announcement) }
-}
-
-// The colluders hold their own keys and no others, so any other name stays a forgery.
-fn City.endorse_if_colluder(edit self, endorser: OfficeId, announcement: Announcement) {
-  proved require @is_settled()
-  claim @is_settled() and identical(self, City { ..old self, registry: @registry })
-  claim @registry.is_after(old @registry, endorser)
-  claim if is_colluder(@roles, endorser) { @registry.has(endorser, announcement) }
-
-  if @roles.get(endorser) is some(:colluder) { @registry.endorse(endorser, announcement) }
-}
-
 // Returns the chains that each office relays in the new round.
 fn City.start_round(edit self) -> List<Frozen<List<Chain>>> {
   proved require @can_wait_a_round()
@@ -548,19 +406,4 @@ fn record(edit events: List<Event>, round: Size, party: PartyId, chain: Chain, r
     :accepted => events.push(Event { round, party, chain, flaw: none })
     :refused(flaw) => events.push(Event { round, party, chain, flaw })
   }
-}
-
-fn City.closing_lists(self) -> List<ClosingList?> {
-  claim result.size == @party_count() and every id in 0..result.size {
-    if @ledger(id) is some(ledger) {
-      result[id] is some(list)
-        and list.size == @offices.size
-        and every sender in 0..list.size { list[sender] == ledger.entry(sender) }
-    } else {
-      result[id] is none
-    }
-  }
-
-  @offices.map(seat => seat.map(office => office.ledger.entries(@offices.size)))
-    + @observers.map(observer => some(observer.ledger.entries(@offices.size)))
 }

@@ -455,3 +455,47 @@ proof fn colluder_gets_its_due(city: City, plan: Plan, id: Int, sender: OfficeId
     }
   }
 }
+
+// The end of the argument: a city that has played its plan has the lists that `run` promises.
+proof fn lists_are_right(city: City, plan: Plan, lists: [ClosingList?]) {
+  require city.is_cast_for(plan), city.is_settled(), city.has_played(plan)
+  require city.round == plan.rounds, city.closes_with(lists)
+
+  claim has_every_list(plan, lists)
+  claim if plan.rounds >= 1 { has_honest_batches(plan, lists) } by {
+    honest_batches_are_listed(city)
+  }
+
+  claim if plan.can_agree() { are_identical(lists) } by {
+    all_agree(city)
+    prove every one in 0..lists.size {
+      every other in 0..lists.size {
+        lists[one] is none or lists[other] is none or lists[one] == lists[other]
+      }
+    }
+  }
+
+  claim has_what_was_accepted(plan, Outcome { lists, events: city.events }) by {
+    prove every id in 0..lists.size {
+      every sender in 0..plan.roles.size {
+        if lists[id] is some(list) {
+          is_due(list[sender], sender, said => knew(plan.roles, city.events, id, said, plan.rounds))
+        }
+      }
+    } by {
+      entry_is_what_it_knew(city, id, sender)
+    }
+  }
+
+  claim if plan.can_agree() { gives_colluders_their_due(plan, lists) } by {
+    prove every id in 0..lists.size {
+      every sender in 0..plan.roles.size {
+        if lists[id] is some(list) and plan.roles[sender] is :colluder {
+          is_due(list[sender], sender, said => is_announced(plan, said, plan.rounds))
+        }
+      }
+    } by {
+      colluder_gets_its_due(city, plan, id, sender)
+    }
+  }
+}

@@ -83,16 +83,21 @@ fn City.new(roles: [Role], observer_count: Size) -> City {
 }
 
 fn City.closing_lists(self) -> List<ClosingList?> {
-  claim result.size == @party_count() and every id in 0..result.size {
-    if @ledger(id) is some(ledger) {
-      result[id] is some(list)
-        and list.size == @offices.size
-        and every sender in 0..list.size { list[sender] == ledger.entry(sender) }
-    } else {
-      result[id] is none
-    }
-  }
+  claim @closes_with(result)
 
   @offices.map(seat => seat.map(office => office.ledger.entries(@offices.size)))
     + @observers.map(observer => some(observer.ledger.entries(@offices.size)))
+}
+
+// Whether each honest office and observer has its own ledger's entries, and nobody else has a list.
+spec fn City.closes_with(self, lists: [ClosingList?]) -> Bool {
+  lists.size == @party_count() and every id in 0..lists.size {
+    if @ledger(id) is some(ledger) {
+      lists[id] is some(list)
+        and list.size == @offices.size
+        and every sender in 0..list.size { list[sender] == ledger.entry(sender) }
+    } else {
+      lists[id] is none
+    }
+  }
 }

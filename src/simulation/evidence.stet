@@ -1,5 +1,5 @@
-// What has to have happened in a run for a batch to count. The claims on `run` are worded in these
-// terms, and none of this is compiled into the program.
+// What has to have happened in a run for a batch to count. The promises of `run` are worded in
+// these terms, and none of this is compiled into the program.
 part of simulation
 
 spec fn is_honest(roles: [Role], id: Int) -> Bool {
@@ -15,12 +15,6 @@ spec fn Plan.party_count(self) -> Int { @roles.size + @observer_count }
 spec fn Plan.is_observer(self, id: Int) -> Bool { @roles.size <= id < @party_count() }
 
 spec fn Plan.keeps_list(self, id: Int) -> Bool { is_honest(@roles, id) or @is_observer(id) }
-
-// What agreement needs: more rounds than colluders, and an honest office, since observers only hear
-// from each other through one.
-pub spec fn Plan.can_agree(self) -> Bool {
-  @rounds > @roles.count(role => role is :colluder) and any role in @roles { role is :honest(_) }
-}
 
 // Whether this is the announcement that the honest office `id` makes of its own batch.
 spec fn is_own(roles: [Role], id: Int, announcement: Announcement) -> Bool {
@@ -103,35 +97,4 @@ spec fn is_due(entry: Entry, sender: OfficeId, counts: fn(Announcement) -> Bool)
         counts(Announcement { sender, batch }) and batch != first and batch != second
       }
   }
-}
-
-// Whether a reader of the entry could tell that this batch was sent, or may have been.
-spec fn accounts_for(entry: Entry, batch: Batch) -> Bool {
-  match entry {
-    :silent => false
-    :batch(listed) => batch == listed
-    :faulty(first, second, has_more) => batch == first or batch == second or has_more
-  }
-}
-
-// Whether these are the lists that the spec calls for. Each honest office and observer has the
-// same one, with every honest office's batch, and the entry that each colluder's moves earn.
-pub spec fn Plan.calls_for(self, lists: [ClosingList?]) -> Bool {
-  lists.size == @party_count()
-    and every id in 0..lists.size {
-      match lists[id] {
-        none => is_colluder(@roles, id)
-        some(list) => @keeps_list(id)
-          and list.size == @roles.size
-          and every sender in 0..@roles.size {
-            match @roles[sender] {
-              :honest(batch) => list[sender] == :batch(batch)
-              :colluder => is_due(list[sender], sender, said => is_announced(self, said, @rounds))
-            }
-          }
-      }
-    }
-    and every one in lists {
-      every other in lists { one is none or other is none or one == other }
-    }
 }

@@ -10,7 +10,7 @@ import ./simulation { ClosingList, Event, PartyId }
 
 pub fn heading(scenario: Scenario) -> Text {
   plan = scenario.plan
-  offices = plan.roles.size.with_noun("office", "offices")
+  offices = plan.office_count().with_noun("office", "offices")
   colluders = simulation.colluder_count(plan.roles).with_noun("colluder", "colluders")
   var text = "{offices}, {colluders}, {plan.rounds.with_noun("round", "rounds")}"
   if plan.observer_count > 0 {

@@ -7,10 +7,10 @@ spec fn is_informed(seat: Office?, announcement: Announcement) -> Bool {
   if seat is some(office) { office.ledger.is_informed(announcement) } else { true }
 }
 
-spec fn City.party_count(self) -> Int { @roles.size + @observers.size }
+spec fn City.party_count(self) -> Int { @office_count() + @observers.size }
 
 spec fn City.keeps_list(self, id: Int) -> Bool {
-  is_honest(@roles, id) or @roles.size <= id < @party_count()
+  is_honest(@roles, id) or @office_count() <= id < @party_count()
 }
 
 spec fn City.is_cast_for(self, plan: Plan) -> Bool {
@@ -20,7 +20,7 @@ spec fn City.is_cast_for(self, plan: Plan) -> Bool {
 // The ledger of an honest office or an observer.
 spec fn City.ledger(self, id: Int) -> Ledger? {
   if @offices.get(id) is some(some(office)) { return office.ledger }
-  if @observers.get(id - @offices.size) is some(observer) { observer.ledger } else { none }
+  if @observers.get(id - @office_count()) is some(observer) { observer.ledger } else { none }
 }
 
 spec fn City.has_informed(self, id: Int, announcement: Announcement) -> Bool {
@@ -28,7 +28,7 @@ spec fn City.has_informed(self, id: Int, announcement: Announcement) -> Bool {
 }
 
 spec fn City.offices_are_informed(self, announcement: Announcement) -> Bool {
-  every id in 0..@offices.size { is_informed(@offices[id], announcement) }
+  every id in 0..@office_count() { is_informed(@offices[id], announcement) }
 }
 
 spec fn City.all_are_informed(self, announcement: Announcement) -> Bool {
@@ -43,7 +43,7 @@ spec fn City.is_settled(self) -> Bool {
 
 // The heart of Dolev-Strong: whatever an honest office has endorsed, everyone has heard.
 spec fn City.relays_have_arrived(self) -> Bool {
-  every from in 0..@roles.size {
+  every from in 0..@office_count() {
     every announcement: Announcement {
       if @roles[from] is :honest(_) and @registry.has(from, announcement) {
         @all_are_informed(announcement)
@@ -72,7 +72,7 @@ spec fn City.can_wait_a_round(self) -> Bool {
 spec fn City.follows(self, earlier: City) -> Bool {
   @roles == earlier.roles
     and @observers.size == earlier.observers.size
-    and every id in 0..@roles.size {
+    and every id in 0..@office_count() {
       every announcement: Announcement {
         if is_informed(earlier.offices[id], announcement) {
           is_informed(@offices[id], announcement)
@@ -105,7 +105,7 @@ spec fn City.has_only_received(self, earlier: City) -> Bool {
 // Whether the packet's addressee would find this chain in it valid.
 spec fn City.counts(self, chain: Chain, packet: Packet) -> Bool {
   chain.is_valid(@round, @registry)
-    and if packet.is_late and packet.to >= @roles.size { chain.endorsers.size > @round }
+    and if packet.is_late and packet.to >= @office_count() { chain.endorsers.size > @round }
 }
 
 // Whether the packet's addressee has heard all that the packet's valid chains announce.
@@ -194,7 +194,7 @@ proof fn relay_has_arrived(
 // A chain with more endorsers than there are colluders has an honest one.
 proof fn has_honest_endorser(city: City, chain: Chain) {
   require chain.is_valid(city.round, city.registry), city.round > colluder_count(city.roles)
-  claim any id in chain.endorsers { id < city.roles.size and city.roles[id] is :honest(_) }
+  claim any id in chain.endorsers { id < city.office_count() and city.roles[id] is :honest(_) }
 
   spec colluders = colluder_ids(city.roles)
   if every id in chain.endorsers { colluders.has(id) } {
@@ -220,7 +220,7 @@ spec fn City.can_agree(self) -> Bool {
 // What one honest office holds, everyone has heard. Either the office relayed it, or it arrived in
 // the last round, on a chain so long that some honest office in it had already relayed it.
 proof fn news_has_spread(city: City, holder: OfficeId, announcement: Announcement) {
-  require city.is_settled(), city.can_agree(), holder < city.offices.size
+  require city.is_settled(), city.can_agree(), holder < city.office_count()
   claim if city.offices[holder] is some(office) and office.ledger.holds(announcement) {
     city.all_are_informed(announcement)
   }
@@ -271,12 +271,12 @@ proof fn party_informs_all(city: City, from: Int, announcement: Announcement) {
   }
 
   if city.ledger(from) is some(ledger) and ledger.is_informed(announcement) {
-    if from < city.roles.size {
+    if from < city.office_count() {
       office_informs_all(city, from, announcement)
     } else {
       // As with an office, it holds either this batch or three others, and what it holds has
       // spread.
-      spec at = from - city.roles.size
+      spec at = from - city.office_count()
       observed_news_has_spread(city, at, announcement)
       if ledger.heard.get(announcement.sender) is some(:three((first, second, third))) {
         observed_news_has_spread(city, at, Announcement { ..announcement, batch: first })
@@ -292,7 +292,7 @@ proof fn all_agree(city: City) {
   require city.is_settled(), city.can_agree()
   claim every a in 0..city.party_count() {
     every b in 0..city.party_count() {
-      every sender in 0..city.offices.size {
+      every sender in 0..city.office_count() {
         if city.ledger(a) is some(one) and city.ledger(b) is some(other) {
           one.entry(sender) == other.entry(sender)
         }
@@ -315,7 +315,7 @@ proof fn all_agree(city: City) {
 
 spec fn City.lists_honest_batches(self) -> Bool {
   every id in 0..@party_count() {
-    every sender in 0..@roles.size {
+    every sender in 0..@office_count() {
       if @ledger(id) is some(ledger) and @roles[sender] is :honest(batch) {
         ledger.entry(sender) == :batch(batch)
       }
@@ -330,7 +330,7 @@ proof fn honest_batches_are_listed(city: City) {
   claim city.lists_honest_batches()
 
   prove every id in 0..city.party_count() {
-    every sender in 0..city.roles.size {
+    every sender in 0..city.office_count() {
       if city.ledger(id) is some(ledger) and city.roles[sender] is :honest(batch) {
         ledger.entry(sender) == :batch(batch)
       }
@@ -477,7 +477,7 @@ proof fn lists_are_right(city: City, plan: Plan, lists: [ClosingList?]) {
 
   claim has_what_was_accepted(plan, Outcome { lists, events: city.events }) by {
     prove every id in 0..lists.size {
-      every sender in 0..plan.roles.size {
+      every sender in 0..plan.office_count() {
         if lists[id] is some(list) {
           is_due(list[sender], sender, said => knew(plan.roles, city.events, id, said, plan.rounds))
         }
@@ -489,7 +489,7 @@ proof fn lists_are_right(city: City, plan: Plan, lists: [ClosingList?]) {
 
   claim if plan.can_agree() { gives_colluders_their_due(plan, lists) } by {
     prove every id in 0..lists.size {
-      every sender in 0..plan.roles.size {
+      every sender in 0..plan.office_count() {
         if lists[id] is some(list) and plan.roles[sender] is :colluder {
           is_due(list[sender], sender, said => is_announced(plan, said, plan.rounds))
         }

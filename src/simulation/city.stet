@@ -14,14 +14,14 @@ type City {
 
   // Only offices that exist have endorsed anything, and all are in the same round.
   claim every id: OfficeId, announcement: Announcement {
-    id < @roles.size or not @registry.has(id, announcement)
+    id < @office_count() or not @registry.has(id, announcement)
   }
-  claim every id in 0..@offices.size {
+  claim every id in 0..@office_count() {
     if @offices[id] is some(office) { office.round == @round }
   }
 
   // Among other things, an honest office's name is only on announcements that it has accepted.
-  claim every id in 0..@offices.size {
+  claim every id in 0..@office_count() {
     if @offices[id] is some(office) { office.is_sound(@registry) }
   }
 
@@ -30,7 +30,7 @@ type City {
 
   // The events are a true and whole record of what each party has accepted, and when.
   claim every event in @events { 1 <= event.round <= @round and @keeps_list(event.party) }
-  claim every id in 0..@offices.size {
+  claim every id in 0..@office_count() {
     every announcement: Announcement {
       if @offices[id] is some(office) {
         office.ledger.reflects(announcement, knew(@roles, @events, id, announcement, @round))
@@ -41,11 +41,11 @@ type City {
     every announcement: Announcement {
       @observers[at].ledger.reflects(
         announcement,
-        knew(@roles, @events, @roles.size + at, announcement, @round),
+        knew(@roles, @events, @office_count() + at, announcement, @round),
       )
     }
   }
-  claim every id in 0..@roles.size {
+  claim every id in 0..@office_count() {
     every announcement: Announcement {
       if @roles[id] is :honest(_) and @registry.has(id, announcement) {
         knew(@roles, @events, id, announcement, @round - 1)
@@ -82,11 +82,13 @@ fn City.new(roles: [Role], observer_count: Size) -> City {
   City { roles, offices: seats, observers, registry, round: 0 }
 }
 
+fn City.office_count(self) -> Size { @offices.size }
+
 fn City.closing_lists(self) -> List<ClosingList?> {
   claim @closes_with(result)
 
-  @offices.map(seat => seat.map(office => office.ledger.entries(@offices.size)))
-    + @observers.map(observer => some(observer.ledger.entries(@offices.size)))
+  @offices.map(seat => seat.map(office => office.ledger.entries(@office_count())))
+    + @observers.map(observer => some(observer.ledger.entries(@office_count())))
 }
 
 // Whether each honest office and observer has its own ledger's entries, and nobody else has a list.
@@ -94,7 +96,7 @@ spec fn City.closes_with(self, lists: [ClosingList?]) -> Bool {
   lists.size == @party_count() and every id in 0..lists.size {
     if @ledger(id) is some(ledger) {
       lists[id] is some(list)
-        and list.size == @offices.size
+        and list.size == @office_count()
         and every sender in 0..list.size { list[sender] == ledger.entry(sender) }
     } else {
       lists[id] is none

@@ -10,9 +10,9 @@ spec fn is_colluder(roles: [Role], id: Int) -> Bool {
   0 <= id < roles.size and roles[id] is :colluder
 }
 
-spec fn Plan.party_count(self) -> Int { @roles.size + @observer_count }
+spec fn Plan.party_count(self) -> Int { @office_count() + @observer_count }
 
-spec fn Plan.is_observer(self, id: Int) -> Bool { @roles.size <= id < @party_count() }
+spec fn Plan.is_observer(self, id: Int) -> Bool { @office_count() <= id < @party_count() }
 
 spec fn Plan.keeps_list(self, id: Int) -> Bool { is_honest(@roles, id) or @is_observer(id) }
 

@@ -33,7 +33,7 @@ fn City.exchange(edit self, packets: [Packet], edit network: Network) {
   claim every packet in packets { @has_taken_in(packet) }
   claim @has_recorded_only(packets, old self) and @has_only_received(old self)
   claim @has_learned_only_from(packets, old self)
-  claim if every packet in packets { packet.to < @roles.size } {
+  claim if every packet in packets { packet.to < @office_count() } {
     identical(@observers, old @observers)
   }
 
@@ -54,14 +54,18 @@ fn City.deliver(edit self, packet: Packet) {
   proved require @round >= 1
   claim @has_taken_in(packet)
   claim @has_recorded_only([packet], old self) and @has_only_received(old self)
-  claim if packet.to < @roles.size { identical(@observers, old @observers) }
+  claim if packet.to < @office_count() { identical(@observers, old @observers) }
   claim if (old self).can_wait_a_round() and packet.is_late { @can_wait_a_round() }
 
-  if packet.to < @offices.size { @deliver_to_office(packet) } else { @deliver_to_observer(packet) }
+  if packet.to < @office_count() {
+    @deliver_to_office(packet)
+  } else {
+    @deliver_to_observer(packet)
+  }
 }
 
 fn City.deliver_to_office(edit self, packet: Packet) {
-  proved require @round >= 1, packet.to < @offices.size
+  proved require @round >= 1, packet.to < @office_count()
   claim @has_taken_in(packet) and identical(@observers, old @observers)
   claim @has_recorded_only([packet], old self) and @has_only_received(old self)
 
@@ -74,12 +78,12 @@ fn City.deliver_to_office(edit self, packet: Packet) {
 }
 
 fn City.deliver_to_observer(edit self, packet: Packet) {
-  proved require @round >= 1, packet.to >= @offices.size
+  proved require @round >= 1, packet.to >= @office_count()
   claim @has_taken_in(packet)
   claim @has_recorded_only([packet], old self) and @has_only_received(old self)
   claim if (old self).can_wait_a_round() and packet.is_late { @can_wait_a_round() }
 
-  edit observer = @observers[packet.to - @offices.size]
+  edit observer = @observers[packet.to - @office_count()]
   for chain in packet.chains.value {
     response = observer.receive(chain, @round, packet.is_late, @registry)
     record(edit @events, @round, packet.to, chain, response)

@@ -15,6 +15,8 @@ pub data Move { round: Int, to: List<PartyId>, chain: Chain, is_late: Bool = fal
 // An office's id is its position in `roles`.
 pub data Plan { roles: List<Role>, observer_count: Size = 0, rounds: Size, moves: List<Move> }
 
+pub fn Plan.office_count(self) -> Size { @roles.size }
+
 pub fn colluder_count(roles: [Role]) -> Size {
   claim result == roles.count(role => role is not :honest(_))
 

@@ -20,7 +20,7 @@ pub spec fn Plan.calls_for(self, lists: [ClosingList?]) -> Bool {
 spec fn has_every_list(plan: Plan, lists: [ClosingList?]) -> Bool {
   lists.size == plan.party_count() and every id in 0..lists.size {
     if plan.keeps_list(id) {
-      lists[id] is some(list) and list.size == plan.roles.size
+      lists[id] is some(list) and list.size == plan.office_count()
     } else {
       lists[id] is none
     }

@@ -47,10 +47,10 @@ fn City.relay(edit self, from_colluders: [Packet], edit network: Network) {
   claim @registry.includes(old @registry)
 
   relays = @start_round()
-  packets = address(relays, 0, @offices.size + @observers.size) + from_colluders
+  packets = address(relays, 0, @office_count() + @observers.size) + from_colluders
   @exchange(packets, edit network)
 
-  prove every from in 0..@roles.size {
+  prove every from in 0..@office_count() {
     every announcement: Announcement {
       if @roles[from] is :honest(_) and @registry.has(from, announcement) {
         @all_are_informed(announcement)
@@ -64,8 +64,8 @@ fn City.relay(edit self, from_colluders: [Packet], edit network: Network) {
 // Returns the chains that each office relays in the new round.
 fn City.start_round(edit self) -> List<Frozen<List<Chain>>> {
   proved require @can_wait_a_round()
-  claim @follows(old self) and @round == old @round + 1 and result.size == @roles.size
-  claim every id in 0..@roles.size {
+  claim @follows(old self) and @round == old @round + 1 and result.size == @office_count()
+  claim every id in 0..@office_count() {
     has_relayed(id, result[id].value, @round, old @registry, @registry)
   }
 
@@ -76,12 +76,13 @@ fn City.start_round(edit self) -> List<Frozen<List<Chain>>> {
   claim @events == old @events and identical(@observers, old @observers)
   claim @registry.includes(old @registry)
 
+  office_count = @office_count()
   @round += 1
   var relays = List<Frozen<List<Chain>>>()
-  for id in 0..@offices.size {
+  for id in 0..office_count {
     invariant are_seated(@offices, @roles) and relays.size == id
 
-    invariant every other in 0..@offices.size {
+    invariant every other in 0..office_count {
       every announcement: Announcement {
         is_informed(@offices[other], announcement)
             == is_informed((old @offices)[other], announcement)
@@ -95,7 +96,7 @@ fn City.start_round(edit self) -> List<Frozen<List<Chain>>> {
       has_relayed(done, relays[done].value, @round, old @registry, @registry)
     }
 
-    invariant every other in 0..@offices.size {
+    invariant every other in 0..office_count {
       if @offices[other] is some(office) {
         office.is_sound(@registry) and office.round == if other < id { @round } else { @round - 1 }
       }
@@ -103,7 +104,7 @@ fn City.start_round(edit self) -> List<Frozen<List<Chain>>> {
 
     spec before = @registry
     chains = if edit @offices[id] is some(office) { office.start_round(edit @registry) } else { [] }
-    prove every other in 0..@offices.size {
+    prove every other in 0..office_count {
       if @offices[other] is some(office) { office.is_sound(@registry) }
     } by {
       if other != id and @offices[other] is some(office) {
@@ -126,10 +127,10 @@ fn City.pass_on(edit self, edit network: Network) {
   claim @has_learned_only_from([], old self)
 
   passed = @collect_passed()
-  @exchange(address(passed, @offices.size, @offices.size), edit network)
+  @exchange(address(passed, @office_count(), @office_count()), edit network)
 
   prove every at in 0..@observers.size {
-    every to in 0..@roles.size {
+    every to in 0..@office_count() {
       if passed[at].size > 0 { @has_taken_in(Packet { to, chains: passed[at] }) }
     }
   }

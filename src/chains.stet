@@ -74,7 +74,7 @@ pub table Flaw      | message: Str {
   forged            | "it has a forged endorsement"
 }
 
-// The spec's rule: a batch first heard in a given round needs at least that many distinct
+// The spec's rule: a batch that first arrives in a given round needs at least that many distinct
 // endorsers, starting with its sender.
 pub spec fn Chain.is_valid(self, round: Int, registry: Registry) -> Bool {
   @endorsers.size >= round

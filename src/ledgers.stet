@@ -1,12 +1,16 @@
 // What an honest party has accepted from each sender, and the rule by which it accepts more.
+//
+// A party *holds* a batch from when it accepts it until it drops it. It's *informed* of a batch
+// that it holds, and of any that it has no need to hold because it would change nothing in the
+// sender's entry. So a dropped batch is no longer held, but the party stays informed of it.
 import ./chains { Announcement, Batch, Chain, Flaw, OfficeId, Registry }
 
 // The batches that are held from one sender. Two different ones settle that the sender is faulty.
 // If there are more, which two arrive first differs from party to party, so each keeps the first
 // two in dictionary order instead. It also keeps a third, to show the others that there were more.
 // Any third will do, so they needn't agree on it. Three are kept behind a pointer, since a larger
-// Heard slows down every lookup.
-pub type Heard = one(Batch) | two(Batch, Batch) | three(Frozen<(Batch, Batch, Batch)>)
+// Held slows down every lookup.
+pub type Held = one(Batch) | two(Batch, Batch) | three(Frozen<(Batch, Batch, Batch)>)
 
 // What a closing list says about one sender. A faulty one's batches are in dictionary order, and
 // `has_more` is whether it announced any besides those two.
@@ -14,10 +18,10 @@ pub type Entry = batch(Batch) | silent | faulty(first: Batch, second: Batch, has
 
 pub type Response = accepted | ignored | refused(Flaw)
 
-pub type Ledger { pub readonly heard: Map<OfficeId, Heard> }
+pub type Ledger { pub readonly held: Map<OfficeId, Held> }
   // A sender is only marked for batches that differ, and they're kept in order.
   claim every sender: OfficeId {
-    match @heard.get(sender) {
+    match @held.get(sender) {
       none | some(:one(_)) => true
       some(:two(first, second)) => first < second
       some(:three((first, second, third))) => first < second < third
@@ -27,7 +31,7 @@ pub type Ledger { pub readonly heard: Map<OfficeId, Heard> }
 // Whether this announcement has been accepted, and not dropped since.
 pub fn Ledger.holds(self, announcement: Announcement) -> Bool {
   batch = announcement.batch
-  match @heard.get(announcement.sender) {
+  match @held.get(announcement.sender) {
     none => false
     some(:one(only)) => batch == only
     some(:two(first, second)) => batch == first or batch == second
@@ -38,7 +42,7 @@ pub fn Ledger.holds(self, announcement: Announcement) -> Bool {
 // Whether this announcement is held, or has no need to be, since three are, and two come before it.
 pub spec fn Ledger.is_informed(self, announcement: Announcement) -> Bool {
   @holds(announcement)
-    or (@heard.get(announcement.sender) is some(:three((_, second, _)))
+    or (@held.get(announcement.sender) is some(:three((_, second, _)))
       and second < announcement.batch)
 }
 
@@ -48,7 +52,7 @@ pub spec fn Ledger.reflects(self, announcement: Announcement, was_accepted: Bool
   if was_accepted { @is_informed(announcement) } else { not @holds(announcement) }
 }
 
-// Whether this is `earlier` after it has judged the chain. A batch that's first heard is accepted
+// Whether this is `earlier` after it has judged the chain. A batch that's news is accepted
 // exactly when its chain is valid. Nothing else is added, and a batch is only dropped when it has
 // no need to be held.
 pub spec fn Ledger.has_judged(
@@ -74,15 +78,15 @@ pub spec fn Ledger.has_judged(
 pub fn Ledger.new() -> Ledger {
   claim every announcement: Announcement { not result.is_informed(announcement) }
 
-  Ledger { heard: Map() }
+  Ledger { held: Map() }
 }
 
 // An office starts out holding its own announcement.
 pub fn Ledger.holding(own: Announcement) -> Ledger {
-  claim result.heard.get(own.sender) is some(:one(_))
+  claim result.held.get(own.sender) is some(:one(_))
   claim every announcement: Announcement { result.holds(announcement) == (announcement == own) }
 
-  Ledger { heard: Map.of_pairs([(own.sender, Heard.one(own.batch))]) }
+  Ledger { held: Map.of_pairs([(own.sender, Held.one(own.batch))]) }
 }
 
 // Whether accepting this announcement would change what's known of its sender.
@@ -91,7 +95,7 @@ fn Ledger.is_news(self, announcement: Announcement) -> Bool {
 
   // Most batches are copies of one that's held, which `!=` finds out sooner than `<` does.
   batch = announcement.batch
-  match @heard.get(announcement.sender) {
+  match @held.get(announcement.sender) {
     none => true
     some(:one(only)) => batch != only
     some(:two(first, second)) => batch != first and batch != second
@@ -109,10 +113,10 @@ pub fn Ledger.judge(edit self, chain: Chain, round: Int, registry: Registry) -> 
   Announcement { sender, batch } = chain.announcement
   if chain.flaw(round, registry) is some(flaw) {
     // Once a sender is marked, its bad chains aren't worth reporting.
-    return if @heard.get(sender) is none | some(:one(_)) { :refused(flaw) } else { :ignored }
+    return if @held.get(sender) is none | some(:one(_)) { :refused(flaw) } else { :ignored }
   }
 
-  @heard[sender] = match @heard.get(sender) {
+  @held[sender] = match @held.get(sender) {
     none => :one(batch)
     some(:one(only)) => :two(min(only, batch), max(only, batch))
     some(:two(first, second) | :three((first, second, _))) => if batch < second {
@@ -133,7 +137,7 @@ pub fn Ledger.entry(self, sender: OfficeId) -> Entry {
       and @holds(Announcement { sender, batch: second })
   }
 
-  match @heard.get(sender) {
+  match @held.get(sender) {
     none => :silent
     some(:one(batch)) => :batch(batch)
     some(:two(first, second)) => :faulty(first, second, has_more: false)
@@ -149,7 +153,7 @@ pub fn Ledger.entries(self, office_count: Size) -> List<Entry> {
   List.filled_by(office_count, sender => @entry(sender))
 }
 
-// Two ledgers that have each heard all that the other holds list a sender in the same way.
+// Two ledgers that are each informed of all that the other holds list a sender in the same way.
 pub proof fn entries_match(one: Ledger, other: Ledger, sender: OfficeId) {
   require every announcement: Announcement {
     (not one.holds(announcement) or other.is_informed(announcement))
@@ -158,17 +162,17 @@ pub proof fn entries_match(one: Ledger, other: Ledger, sender: OfficeId) {
 
   claim one.entry(sender) == other.entry(sender)
 
-  has_heard_each(one, other, sender)
-  has_heard_each(other, one, sender)
+  is_informed_of_each(one, other, sender)
+  is_informed_of_each(other, one, sender)
 }
 
 // Names each of the sender's batches that `other` holds, for the prover to compare.
-proof fn has_heard_each(ledger: Ledger, other: Ledger, sender: OfficeId) {
+proof fn is_informed_of_each(ledger: Ledger, other: Ledger, sender: OfficeId) {
   require every announcement: Announcement {
     if other.holds(announcement) { ledger.is_informed(announcement) }
   }
 
-  claim match other.heard.get(sender) {
+  claim match other.held.get(sender) {
     none => true
     some(:one(batch)) => ledger.is_informed(Announcement { sender, batch })
     some(:two(first, second)) => ledger.is_informed(Announcement { sender, batch: first })

@@ -10,7 +10,7 @@ pub type Office {
   pub readonly to_relay: List<Chain>,  // These were accepted in this round.
 }
   // An office never marks itself.
-  claim @ledger.heard.get(@id) is some(:one(_))
+  claim @ledger.held.get(@id) is some(:one(_))
 
 // What stays true of an office as long as nobody else endorses in its name.
 pub spec fn Office.is_sound(self, registry: Registry) -> Bool {

@@ -197,8 +197,8 @@ test "a late move arrives after what the observers pass on, whatever the network
     Move { round: 1, to: [0], chain: chain(1, "direct", [1]) },
   ]
   plan = Plan { roles: [honest("a"), :colluder], observer_count: 1, rounds: 2, moves }
-  heard = run(plan, edit lossy).events.filter(event => event.party == 0).map(event => event.chain)
-  expect heard == [chain(1, "direct", [1]), chain(1, "whispered", [1]), chain(1, "late", [1])]
+  arrived = run(plan, edit lossy).events.filter(event => event.party == 0).map(event => event.chain)
+  expect arrived == [chain(1, "direct", [1]), chain(1, "whispered", [1]), chain(1, "late", [1])]
 }
 
 test "an observer's name is no endorsement" {

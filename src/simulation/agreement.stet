@@ -41,7 +41,7 @@ spec fn City.is_settled(self) -> Bool {
   @relays_have_arrived() and @passed_chains_have_arrived() and @can_wait_a_round()
 }
 
-// The heart of Dolev-Strong: whatever an honest office has endorsed, everyone has heard.
+// The heart of Dolev-Strong: whatever an honest office has endorsed, everyone is informed of.
 spec fn City.relays_have_arrived(self) -> Bool {
   every from in 0..@office_count() {
     every announcement: Announcement {
@@ -52,7 +52,7 @@ spec fn City.relays_have_arrived(self) -> Bool {
   }
 }
 
-// Whatever an observer has passed on, every honest office has heard.
+// Whatever an observer has passed on, every honest office is informed of.
 spec fn City.passed_chains_have_arrived(self) -> Bool {
   every at in 0..@observers.size {
     every announcement: Announcement {
@@ -108,7 +108,7 @@ spec fn City.counts(self, chain: Chain, packet: Packet) -> Bool {
     and if packet.is_late and packet.to >= @office_count() { chain.endorsers.size > @round }
 }
 
-// Whether the packet's addressee has heard all that the packet's valid chains announce.
+// Whether the packet's addressee is informed of all that the packet's valid chains announce.
 spec fn City.has_taken_in(self, packet: Packet) -> Bool {
   packet.to < @party_count() and every chain in packet.chains.value {
     if @counts(chain, packet) { @has_informed(packet.to, chain.announcement) }
@@ -170,7 +170,7 @@ spec fn has_relayed(
   }
 }
 
-// An honest office's endorsement was either heard before this round, or relayed in it.
+// An honest office's endorsement either reached everyone before this round, or was relayed in it.
 proof fn relay_has_arrived(
   before: City,
   city: City,
@@ -217,8 +217,8 @@ spec fn City.can_agree(self) -> Bool {
   @round > colluder_count(@roles) and any role in @roles { role is :honest(_) }
 }
 
-// What one honest office holds, everyone has heard. Either the office relayed it, or it arrived in
-// the last round, on a chain so long that some honest office in it had already relayed it.
+// Everyone is informed of what one honest office holds. Either the office relayed it, or it arrived
+// in the last round, on a chain so long that some honest office in it had already relayed it.
 proof fn news_has_spread(city: City, holder: OfficeId, announcement: Announcement) {
   require city.is_settled(), city.can_agree(), holder < city.office_count()
   claim if city.offices[holder] is some(office) and office.ledger.holds(announcement) {
@@ -231,7 +231,7 @@ proof fn news_has_spread(city: City, holder: OfficeId, announcement: Announcemen
   }
 }
 
-// What one honest office has heard, everyone has heard too.
+// What one honest office is informed of, everyone is.
 proof fn office_informs_all(city: City, from: OfficeId, announcement: Announcement) {
   require city.is_settled(), city.can_agree(), is_honest(city.roles, from)
   require is_informed(city.offices[from], announcement)
@@ -240,15 +240,15 @@ proof fn office_informs_all(city: City, from: OfficeId, announcement: Announceme
   // If it holds this one, that has spread. If it holds three others, those have.
   news_has_spread(city, from, announcement)
   if city.offices[from] is some(office)
-      and office.ledger.heard.get(announcement.sender) is some(:three((first, second, third))) {
+      and office.ledger.held.get(announcement.sender) is some(:three((first, second, third))) {
     news_has_spread(city, from, Announcement { ..announcement, batch: first })
     news_has_spread(city, from, Announcement { ..announcement, batch: second })
     news_has_spread(city, from, Announcement { ..announcement, batch: third })
   }
 }
 
-// What an observer holds, everyone has heard. Either the observer passed it on to an honest office,
-// or it's on a chain so long that some honest office in it had already relayed it.
+// Everyone is informed of what an observer holds. Either the observer passed it on to an honest
+// office, or it's on a chain so long that some honest office in it had already relayed it.
 proof fn observed_news_has_spread(city: City, at: Size, announcement: Announcement) {
   require city.is_settled(), city.can_agree(), at < city.observers.size
   claim if city.observers[at].ledger.holds(announcement) { city.all_are_informed(announcement) }
@@ -263,7 +263,7 @@ proof fn observed_news_has_spread(city: City, at: Size, announcement: Announceme
   }
 }
 
-// What any party has heard, every other has heard too.
+// What any party is informed of, everyone is.
 proof fn party_informs_all(city: City, from: Int, announcement: Announcement) {
   require city.is_settled(), city.can_agree()
   claim if city.ledger(from) is some(ledger) and ledger.is_informed(announcement) {
@@ -278,7 +278,7 @@ proof fn party_informs_all(city: City, from: Int, announcement: Announcement) {
       // spread.
       spec at = from - city.office_count()
       observed_news_has_spread(city, at, announcement)
-      if ledger.heard.get(announcement.sender) is some(:three((first, second, third))) {
+      if ledger.held.get(announcement.sender) is some(:three((first, second, third))) {
         observed_news_has_spread(city, at, Announcement { ..announcement, batch: first })
         observed_news_has_spread(city, at, Announcement { ..announcement, batch: second })
         observed_news_has_spread(city, at, Announcement { ..announcement, batch: third })
@@ -303,7 +303,7 @@ proof fn all_agree(city: City) {
       prove every announcement: Announcement {
         one.is_informed(announcement) == other.is_informed(announcement)
       } by {
-        // Each has heard all that the other has.
+        // Each is informed of all that the other is.
         party_informs_all(city, a, announcement)
         party_informs_all(city, b, announcement)
       }
@@ -323,7 +323,7 @@ spec fn City.lists_honest_batches(self) -> Bool {
   }
 }
 
-// An honest sender endorsed its batch in the first round, so everyone has heard it. Any batch
+// An honest sender endorsed its batch in the first round, so everyone is informed of it. Any batch
 // that's held in its name bears its endorsement, and it has endorsed no other.
 proof fn honest_batches_are_listed(city: City) {
   require city.is_settled(), city.round >= 1
@@ -389,17 +389,17 @@ spec fn City.has_signed(self, chain: Chain) -> Bool {
   }
 }
 
-// Whether every party that's sent a move in time has heard it.
-spec fn City.has_heard(self, move: Move, plan: Plan) -> Bool {
+// Whether every party that's sent a move in time is informed of its batch.
+spec fn City.has_informed_addressees(self, move: Move, plan: Plan) -> Bool {
   every to in move.to {
     if is_in_time_for(to, move, plan) { @has_informed(to, move.chain.announcement) }
   }
 }
 
-proof fn move_is_heard(city: City, plan: Plan, move: Move, packets: [Packet]) {
+proof fn move_informs_addressees(city: City, plan: Plan, move: Move, packets: [Packet]) {
   require city.is_cast_for(plan), move.round == city.round, city.has_signed(move.chain)
   require is_sent(move, packets), every packet in packets { city.has_taken_in(packet) }
-  claim city.has_heard(move, plan)
+  claim city.has_informed_addressees(move, plan)
 }
 
 // Whatever the packets of this round's moves reveal, those moves announce in time.
@@ -417,11 +417,11 @@ proof fn was_announced(
   }
 }
 
-// What holds between rounds of the plan: each move so far has been heard, and nobody has accepted a
-// colluder's batch unless a move announced it in time.
+// What holds between rounds of the plan: each move so far has informed its addressees, and nobody
+// has accepted a colluder's batch unless a move announced it in time.
 spec fn City.has_played(self, plan: Plan) -> Bool {
   every move in plan.moves {
-    if move.round <= @round { @has_heard(move, plan) }
+    if move.round <= @round { @has_informed_addressees(move, plan) }
   }
     and every announcement: Announcement {
       if @is_known(announcement) and is_colluder(@roles, announcement.sender) {
@@ -430,7 +430,7 @@ spec fn City.has_played(self, plan: Plan) -> Bool {
     }
 }
 
-// A party holds only those of a colluder's batches that were announced in time, and has heard of
+// A party holds only those of a colluder's batches that were announced in time, and is informed of
 // them all.
 proof fn colluder_gets_its_due(city: City, plan: Plan, id: Int, sender: OfficeId) {
   require city.is_settled(), city.can_agree(), is_colluder(city.roles, sender)

@@ -1,8 +1,8 @@
 // What `run` promises, in the terms of evidence.stet. None of this is compiled into the program.
 part of simulation
 
-// What agreement needs: more rounds than colluders, and an honest office, since observers only hear
-// from each other through one.
+// What agreement needs: more rounds than colluders, and an honest office, since observers only
+// reach each other through one.
 pub spec fn Plan.can_agree(self) -> Bool {
   @rounds > @roles.count(role => role is :colluder) and any role in @roles { role is :honest(_) }
 }

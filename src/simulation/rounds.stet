@@ -20,8 +20,8 @@ fn City.play_round(edit self, plan: Plan, edit network: Network) {
 
   prove @follows(relayed) and @follows(before)
   prove every packet in on_time { @has_taken_in(packet) }
-  prove every move in moves { @has_heard(move, plan) } by {
-    move_is_heard(self, plan, move, if move.is_late { late } else { on_time })
+  prove every move in moves { @has_informed_addressees(move, plan) } by {
+    move_informs_addressees(self, plan, move, if move.is_late { late } else { on_time })
   }
 
   prove every announcement: Announcement {

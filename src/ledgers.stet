@@ -12,6 +12,18 @@ import ./chains { Announcement, Batch, Chain, Flaw, OfficeId, Registry }
 // Held slows down every lookup.
 pub type Held = one(Batch) | two(Batch, Batch) | three(Frozen<(Batch, Batch, Batch)>)
 
+// Returns what's held once this new batch is too. Of four, the last in dictionary order is dropped.
+fn Held.adding(self, batch: Batch) -> Held {
+  match self {
+    :one(only) => :two(min(only, batch), max(only, batch))
+    :two(first, second) | :three((first, second, _)) => if batch < second {
+      :three(Frozen.of((min(first, batch), max(first, batch), second)))
+    } else {
+      :three(Frozen.of((first, second, batch)))
+    }
+  }
+}
+
 // What a closing list says about one sender. A faulty one's batches are in dictionary order, and
 // `has_more` is whether it announced any besides those two.
 pub type Entry = batch(Batch) | silent | faulty(first: Batch, second: Batch, has_more: Bool)
@@ -116,16 +128,7 @@ pub fn Ledger.judge(edit self, chain: Chain, round: Int, registry: Registry) -> 
     return if @held.get(sender) is none | some(:one(_)) { :refused(flaw) } else { :ignored }
   }
 
-  @held[sender] = match @held.get(sender) {
-    none => :one(batch)
-    some(:one(only)) => :two(min(only, batch), max(only, batch))
-    some(:two(first, second) | :three((first, second, _))) => if batch < second {
-      :three(Frozen.of((min(first, batch), max(first, batch), second)))
-    } else {
-      :three(Frozen.of((first, second, batch)))
-    }
-  }
-
+  @held[sender] = if @held.get(sender) is some(held) { held.adding(batch) } else { :one(batch) }
   :accepted
 }
 

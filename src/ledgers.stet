@@ -12,6 +12,14 @@ import ./chains { Announcement, Batch, Chain, Flaw, OfficeId, Registry }
 // Held slows down every lookup.
 pub type Held = one(Batch) | two(Batch, Batch) | three(Frozen<(Batch, Batch, Batch)>)
 
+spec fn Held.all(self, is_true_of: fn(Batch) -> Bool) -> Bool {
+  match self {
+    :one(only) => is_true_of(only)
+    :two(first, second) => is_true_of(first) and is_true_of(second)
+    :three((first, second, third)) => is_true_of(first) and is_true_of(second) and is_true_of(third)
+  }
+}
+
 // Returns what's held once this new batch is too. Of four, the last in dictionary order is dropped.
 fn Held.adding(self, batch: Batch) -> Held {
   match self {
@@ -156,34 +164,35 @@ pub fn Ledger.entries(self, office_count: Size) -> List<Entry> {
   List.filled_by(office_count, sender => @entry(sender))
 }
 
-// Two ledgers that are each informed of all that the other holds list a sender in the same way.
-pub proof fn entries_match(one: Ledger, other: Ledger, sender: OfficeId) {
-  require every announcement: Announcement {
-    (not one.holds(announcement) or other.is_informed(announcement))
-      and (not other.holds(announcement) or one.is_informed(announcement))
+// Whether this ledger is informed of all that `other` holds.
+pub spec fn Ledger.covers(self, other: Ledger) -> Bool {
+  every announcement: Announcement {
+    if other.holds(announcement) { @is_informed(announcement) }
   }
+}
 
+// Two ledgers that cover each other list a sender in the same way.
+pub proof fn entries_match(one: Ledger, other: Ledger, sender: OfficeId) {
+  require one.covers(other), other.covers(one)
   claim one.entry(sender) == other.entry(sender)
 
   is_informed_of_each(one, other, sender)
   is_informed_of_each(other, one, sender)
 }
 
+// A ledger that covers another is even informed of what the other has dropped or has no need to
+// hold, since it's informed of the three batches that made that needless.
+pub proof fn is_as_informed(ledger: Ledger, other: Ledger, announcement: Announcement) {
+  require ledger.covers(other), other.is_informed(announcement)
+  claim ledger.is_informed(announcement)
+
+  is_informed_of_each(ledger, other, announcement.sender)
+}
+
 // Names each of the sender's batches that `other` holds, for the prover to compare.
 proof fn is_informed_of_each(ledger: Ledger, other: Ledger, sender: OfficeId) {
-  require every announcement: Announcement {
-    if other.holds(announcement) { ledger.is_informed(announcement) }
-  }
-
-  claim match other.held.get(sender) {
-    none => true
-    some(:one(batch)) => ledger.is_informed(Announcement { sender, batch })
-    some(:two(first, second)) => ledger.is_informed(Announcement { sender, batch: first })
-      and ledger.is_informed(Announcement { sender, batch: second })
-    some(:three((first, second, third))) => {
-      ledger.is_informed(Announcement { sender, batch: first })
-        and ledger.is_informed(Announcement { sender, batch: second })
-        and ledger.is_informed(Announcement { sender, batch: third })
-    }
+  require ledger.covers(other)
+  claim if other.held.get(sender) is some(held) {
+    held.all(batch => ledger.is_informed(Announcement { sender, batch }))
   }
 }

@@ -217,73 +217,70 @@ spec fn City.can_agree(self) -> Bool {
   @round > colluder_count(@roles) and any role in @roles { role is :honest(_) }
 }
 
-// Everyone is informed of what one honest office holds. Either the office relayed it, or it arrived
-// in the last round, on a chain so long that some honest office in it had already relayed it.
-proof fn news_has_spread(city: City, holder: OfficeId, announcement: Announcement) {
-  require city.is_settled(), city.can_agree(), holder < city.office_count()
-  claim if city.offices[holder] is some(office) and office.ledger.holds(announcement) {
-    city.all_are_informed(announcement)
-  }
-
-  if city.offices[holder] is some(office)
-      and office.to_relay.first_where(chain => chain.announcement == announcement) is some(chain) {
-    has_honest_endorser(city, chain)
+// Whether everyone is informed of all that this ledger holds.
+spec fn City.has_spread(self, ledger: Ledger) -> Bool {
+  every announcement: Announcement {
+    if ledger.holds(announcement) { @all_are_informed(announcement) }
   }
 }
 
-// What one honest office is informed of, everyone is.
-proof fn office_informs_all(city: City, from: OfficeId, announcement: Announcement) {
-  require city.is_settled(), city.can_agree(), is_honest(city.roles, from)
-  require is_informed(city.offices[from], announcement)
+// Once what a ledger holds has spread, so has all else that it's informed of.
+proof fn informs_all(city: City, source: Ledger, announcement: Announcement) {
+  require city.has_spread(source), source.is_informed(announcement)
   claim city.all_are_informed(announcement)
 
-  // If it holds this one, that has spread. If it holds three others, those have.
-  news_has_spread(city, from, announcement)
-  if city.offices[from] is some(office)
-      and office.ledger.held.get(announcement.sender) is some(:three((first, second, third))) {
-    news_has_spread(city, from, Announcement { ..announcement, batch: first })
-    news_has_spread(city, from, Announcement { ..announcement, batch: second })
-    news_has_spread(city, from, Announcement { ..announcement, batch: third })
+  prove every id in 0..city.party_count() { city.has_informed(id, announcement) } by {
+    if city.ledger(id) is some(ledger) { ledgers.is_as_informed(ledger, source, announcement) }
   }
 }
 
-// Everyone is informed of what an observer holds. Either the observer passed it on to an honest
-// office, or it's on a chain so long that some honest office in it had already relayed it.
-proof fn observed_news_has_spread(city: City, at: Size, announcement: Announcement) {
-  require city.is_settled(), city.can_agree(), at < city.observers.size
-  claim if city.observers[at].ledger.holds(announcement) { city.all_are_informed(announcement) }
+// What an honest office holds has spread. Either the office relayed it, or it arrived in the last
+// round, on a chain so long that some honest office in it had already relayed it.
+proof fn office_news_has_spread(city: City, holder: OfficeId) {
+  require city.is_settled(), city.can_agree(), holder < city.office_count()
+  claim if city.offices[holder] is some(office) { city.has_spread(office.ledger) }
 
-  spec observer = city.observers[at]
-  if observer.to_pass_on.first_where(chain => chain.announcement == announcement) is some(chain) {
-    has_honest_endorser(city, chain)
-  } else if observer.ledger.holds(announcement)
-      and city.roles.find_where(role => role is :honest(_)) is some(office) {
-    prove observer.has_passed_on(announcement)
-    office_informs_all(city, office, announcement)
-  }
-}
-
-// What any party is informed of, everyone is.
-proof fn party_informs_all(city: City, from: Int, announcement: Announcement) {
-  require city.is_settled(), city.can_agree()
-  claim if city.ledger(from) is some(ledger) and ledger.is_informed(announcement) {
-    city.all_are_informed(announcement)
-  }
-
-  if city.ledger(from) is some(ledger) and ledger.is_informed(announcement) {
-    if from < city.office_count() {
-      office_informs_all(city, from, announcement)
-    } else {
-      // As with an office, it holds either this batch or three others, and what it holds has
-      // spread.
-      spec at = from - city.office_count()
-      observed_news_has_spread(city, at, announcement)
-      if ledger.held.get(announcement.sender) is some(:three((first, second, third))) {
-        observed_news_has_spread(city, at, Announcement { ..announcement, batch: first })
-        observed_news_has_spread(city, at, Announcement { ..announcement, batch: second })
-        observed_news_has_spread(city, at, Announcement { ..announcement, batch: third })
+  if city.offices[holder] is some(office) {
+    prove every said: Announcement {
+      if office.ledger.holds(said) { city.all_are_informed(said) }
+    } by {
+      if office.to_relay.first_where(chain => chain.announcement == said) is some(chain) {
+        has_honest_endorser(city, chain)
       }
     }
+  }
+}
+
+// What an observer holds has spread. Either it's on a chain so long that some honest office in it
+// had already relayed it, or the observer passed it on to an honest office.
+proof fn observer_news_has_spread(city: City, at: Size) {
+  require city.is_settled(), city.can_agree(), at < city.observers.size
+  claim city.has_spread(city.observers[at].ledger)
+
+  spec observer = city.observers[at]
+  prove every said: Announcement {
+    if observer.ledger.holds(said) { city.all_are_informed(said) }
+  } by {
+    if observer.to_pass_on.first_where(chain => chain.announcement == said) is some(chain) {
+      has_honest_endorser(city, chain)
+    } else if city.roles.find_where(role => role is :honest(_)) is some(id)
+        and city.offices[id] is some(office) {
+      prove observer.has_passed_on(said)
+      office_news_has_spread(city, id)
+      informs_all(city, office.ledger, said)
+    }
+  }
+}
+
+// So what any party holds has spread.
+proof fn news_has_spread(city: City, id: Int) {
+  require city.is_settled(), city.can_agree()
+  claim if city.ledger(id) is some(ledger) { city.has_spread(ledger) }
+
+  if 0 <= id < city.office_count() {
+    office_news_has_spread(city, id)
+  } else if city.office_count() <= id < city.party_count() {
+    observer_news_has_spread(city, id - city.office_count())
   }
 }
 
@@ -300,14 +297,8 @@ proof fn all_agree(city: City) {
     }
   } by {
     if city.ledger(a) is some(one) and city.ledger(b) is some(other) {
-      prove every announcement: Announcement {
-        one.is_informed(announcement) == other.is_informed(announcement)
-      } by {
-        // Each is informed of all that the other is.
-        party_informs_all(city, a, announcement)
-        party_informs_all(city, b, announcement)
-      }
-
+      news_has_spread(city, a)
+      news_has_spread(city, b)
       ledgers.entries_match(one, other, sender)
     }
   }
@@ -445,8 +436,10 @@ proof fn colluder_gets_its_due(city: City, plan: Plan, id: Int, sender: OfficeId
         ledger.is_informed(move.chain.announcement)
       }
     } by {
-      if move.to.first_where(to => is_in_time_for(to, move, plan)) is some(to) {
-        party_informs_all(city, to, move.chain.announcement)
+      if move.to.first_where(to => is_in_time_for(to, move, plan)) is some(to)
+          and city.ledger(to) is some(told) {
+        news_has_spread(city, to)
+        informs_all(city, told, move.chain.announcement)
       }
     }
 

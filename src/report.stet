@@ -1,5 +1,5 @@
 // Words the result of a simulation for a person to read.
-part wording
+part report/wording
 
 import ./chains { Batch }
 import ./characters { code_point }

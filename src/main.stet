@@ -5,6 +5,7 @@ import system
 import ./network { Network }
 import ./report
 import ./scenario { Scenario }
+import ./selection
 import ./simulation { ClosingList, Event }
 
 // Simulates the offices in a scenario, and prints each honest office's and observer's closing list.
@@ -72,7 +73,7 @@ fn simulate_and_print_one(scene: Scenario, name: Str, options: Options) {
   proved require scene.plan.can_agree()
   claim if succeeds { has_printed_one_list(scene, name, options.trace) }
 
-  owner = scene.list_owner(name)
+  owner = selection.list_owner(scene, name)
   var links = Network.new(options.loss, options.tries, options.seed)
   outcome = simulation.run(scene.plan, edit links)
   list = outcome.lists[owner] else panic("only a colluder has no list")
@@ -103,9 +104,7 @@ fn print_lists(lists: [ClosingList?], names: [Text]) {
   }
 }
 
-fn refuse(problem: scenario.Invalid) -> u8 {
-  io.report(2, "endorse: {system.unquoted_line(problem.message)}")
-}
+fn refuse(message: Str) -> u8 { io.report(2, "endorse: {system.unquoted_line(message)}") }
 
 fn main() -> u8 {
   // A run that succeeds has printed the right lists for the bytes that it read.
@@ -125,7 +124,7 @@ fn main() -> u8 {
   options = cli.read<Options>("endorse") catch e { return cli.report(e) }
   scene = read_scenario(options.file) catch e {
     return match e {
-      scenario.Invalid(problem) => refuse(problem)
+      scenario.Invalid(problem) => refuse(problem.message())
       io.Error(reason) => io.report(2, "endorse: {reason}")
     }
   }
@@ -137,7 +136,7 @@ fn main() -> u8 {
     }
   } catch e {
     return match e {
-      scenario.Invalid(problem) => refuse(problem)
+      selection.NoList(problem) => refuse(problem.message())
       io.Error(reason) => io.report(3, "endorse: the output is incomplete: {reason}")
     }
   }

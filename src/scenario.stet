@@ -1,5 +1,5 @@
 // Reads a scenario file, and turns it into a plan for the simulation.
-part scenario/form, scenario/meaning
+part scenario/form, scenario/problems, scenario/meaning
 
 import json { Json }
 import ./chains { Announcement, Chain, OfficeId }
@@ -9,8 +9,6 @@ import ./tactics { Tactic }
 
 // `names` has each office's name and then each observer's, by its id.
 pub data Scenario { names: List<Text>, plan: Plan }
-
-pub data Invalid { message: Text }
 
 pub fn parse(source: [u8]) -> Scenario {
   claim if succeeds { result.is_read_from(source) }
@@ -23,49 +21,8 @@ pub fn parse(source: [u8]) -> Scenario {
   // This is what `simulation.run` needs for the lists to agree.
   claim if succeeds { result.plan.can_agree() }
 
-  file = json.decode_strict<ScenarioFile>(source) catch e {
-    fail Invalid { message: explain(e, source) }
-  }
-
+  file = json.decode_strict<ScenarioFile>(source) catch e { fail form_problem(e, source) }
   resolve(file)
-}
-
-// Only a Name has a message of its own. That's fixed, so this goes back to the source for any
-// character that's at fault.
-fn explain(error: json.Error, source: [u8]) -> Text {
-  if error.has_own_message()
-      and error.offset is some(start)
-      and string_at(source, start) is some(name)
-      and first_unprintable(name) is some(c) {
-    return "\"{error.path}\": has the character {code_point(c)}, which can't be printed"
-  }
-
-  "{error}"
-}
-
-// Reads the JSON string whose opening quote is at `start`.
-fn string_at(source: [u8], start: Size) -> Text? {
-  var end = start + 1
-  while (try source.get(end)) != '"' {
-    end += if source[end] == '\\' { 2 } else { 1 }
-  }
-
-  json.unquote(try source[start..end + 1].utf8())
-}
-
-// Returns the id of the honest office or observer that has this name.
-pub fn Scenario.list_owner(self, name: Str) -> PartyId {
-  claim if succeeds {
-    @names.get(result) == name and @plan.roles.get(result) is not some(:colluder)
-  }
-
-  id = @names.find_where(known => known == name)
-    else fail Invalid { message: "--list names {name}, which isn't an office or an observer" }
-  if @plan.roles.get(id) is some(:colluder) {
-    fail Invalid { message: "--list names {name}, which is a colluder and keeps no list" }
-  }
-
-  id
 }
 
 fn resolve(file: ScenarioFile) -> Scenario {
@@ -82,16 +39,10 @@ fn resolve(file: ScenarioFile) -> Scenario {
   // Nobody knows how many offices collude, so the default is enough for all but one.
   rounds = file.rounds else roles.size
   colluder_count = simulation.colluder_count(roles)
-  if colluder_count == roles.size { fail Invalid { message: "there is no honest office" } }
-  if rounds <= colluder_count {
-    fail Invalid {
-      message: "with {colluder_count.with_noun("colluder", "colluders")}, rounds must be at least {colluder_count + 1}",
-    }
-  }
+  if colluder_count == roles.size { fail Invalid.no_honest_office }
+  if rounds <= colluder_count { fail Invalid.too_few_rounds(colluder_count) }
 
-  if colluder_count == 0 and not file.moves.is_empty() {
-    fail Invalid { message: "there are moves, but no colluder to make them" }
-  }
+  if colluder_count == 0 and not file.moves.is_empty() { fail Invalid.moves_without_colluder }
 
   if file.observers.is_empty() { check_no_whispers(file.offices) }
 
@@ -106,7 +57,7 @@ fn check_no_whispers(offices: [OfficeSpec]) {
 
   for office in offices {
     if office.tactic is some(tactic) and tactic.needs_observer() {
-      fail Invalid { message: "{office.name} plays {tactic.name}, but there is no observer" }
+      fail Invalid.whisper_without_observer(office.name, tactic)
     }
   }
 }
@@ -158,21 +109,13 @@ fn number_names(names: [Text], office_count: Size) -> Map<Text, PartyId> {
   var ids = Map<Text, PartyId>()
   for id, name in names {
     if ids.get(name) is some(earlier) {
-      fail Invalid {
-        message: "{namesakes(earlier < office_count, id < office_count)} are named {name}",
-      }
+      fail Invalid.shared_name(name, earlier < office_count, id < office_count)
     }
 
     ids[name] = id
   }
 
   ids
-}
-
-table namesakes(is_first_an_office: Bool, is_second_an_office: Bool) -> Str {
-  true  | true  => "two offices"
-  false | false => "two observers"
-  _     | _     => "an office and an observer"
 }
 
 fn OfficeSpec.role(self) -> Role {
@@ -189,9 +132,7 @@ fn MoveSpec.resolve(self, ids: Map<Text, PartyId>, office_count: Size, rounds: S
     if succeeds and is_index_of(ids, names) { is_written_as(result, self, names) }
   }
 
-  if not 1 <= @round <= rounds {
-    fail Invalid { message: "a move is in round {@round}, but the rounds are 1 to {rounds}" }
-  }
+  if not 1 <= @round <= rounds { fail Invalid.unplayed_round(@round, rounds) }
 
   sender = office_id_of(@sender, ids, office_count)
   to = @to.map(name => id_of(name, ids))
@@ -201,17 +142,12 @@ fn MoveSpec.resolve(self, ids: Map<Text, PartyId>, office_count: Size, rounds: S
 }
 
 fn id_of(name: Str, ids: Map<Text, PartyId>) -> PartyId {
-  ids.get(name)
-    else fail Invalid { message: "a move names {name}, which isn't an office or an observer" }
+  ids.get(name) else fail Invalid.unknown_recipient(name)
 }
 
 fn office_id_of(name: Str, ids: Map<Text, PartyId>, office_count: Size) -> OfficeId {
-  id = ids.get(name) else fail Invalid { message: "a move names {name}, which isn't an office" }
-  if id >= office_count {
-    fail Invalid {
-      message: "a move names {name} as its sender or an endorser, but it's an observer",
-    }
-  }
+  id = ids.get(name) else fail Invalid.unknown_office(name)
+  if id >= office_count { fail Invalid.observer_as_office(name) }
 
   id
 }

@@ -10,7 +10,7 @@ fn parse_file(file: File) -> Scenario { parse(file.text()) }
 
 // The message with which the source is refused, or else "accepted".
 fn source_problem(source: Str) -> Text {
-  _ = parse(source) catch e { return e.message }
+  _ = parse(source) catch e { return e.message() }
   "accepted"
 }
 

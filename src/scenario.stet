@@ -1,5 +1,5 @@
 // Reads a scenario file, and turns it into a plan for the simulation.
-part scenario/form, scenario/problems, scenario/meaning
+part scenario/form, scenario/names, scenario/problems, scenario/meaning
 
 import json { Json }
 import ./chains { Announcement, Chain, OfficeId }
@@ -41,9 +41,7 @@ fn resolve(file: ScenarioFile) -> Scenario {
   colluder_count = simulation.colluder_count(roles)
   if colluder_count == roles.size { fail Invalid.no_honest_office }
   if rounds <= colluder_count { fail Invalid.too_few_rounds(colluder_count) }
-
   if colluder_count == 0 and not file.moves.is_empty() { fail Invalid.moves_without_colluder }
-
   if file.observers.is_empty() { check_no_whispers(file.offices) }
 
   moves = file.moves.map(move => move.resolve(ids, roles.size, rounds))
@@ -87,37 +85,6 @@ fn tactic_moves(offices: [OfficeSpec], roles: [Role]) -> List<Move> {
   moves
 }
 
-fn number_parties(file: ScenarioFile) -> Map<Text, PartyId> {
-  claim succeeds == file.has_distinct_names()
-  claim if succeeds {
-    are_names_of(file, result.keys())
-      and every id in 0..result.size { result.entry_list()[id].value == id }
-  }
-
-  names = file.offices.map(office => Text(office.name)) + file.observers.map(name => Text(name))
-  number_names(names, file.offices.size)
-}
-
-fn number_names(names: [Text], office_count: Size) -> Map<Text, PartyId> {
-  claim succeeds == names.all_distinct(name => name)
-  claim if succeeds {
-    result.size == names.size and every id, name in names {
-      result.entry_list()[id].key == name and result.entry_list()[id].value == id
-    }
-  }
-
-  var ids = Map<Text, PartyId>()
-  for id, name in names {
-    if ids.get(name) is some(earlier) {
-      fail Invalid.shared_name(name, earlier < office_count, id < office_count)
-    }
-
-    ids[name] = id
-  }
-
-  ids
-}
-
 fn OfficeSpec.role(self) -> Role {
   if @tactic is none { :honest(Frozen.of(@comments)) } else { :colluder }
 }
@@ -134,20 +101,9 @@ fn MoveSpec.resolve(self, ids: Map<Text, PartyId>, office_count: Size, rounds: S
 
   if not 1 <= @round <= rounds { fail Invalid.unplayed_round(@round, rounds) }
 
-  sender = office_id_of(@sender, ids, office_count)
-  to = @to.map(name => id_of(name, ids))
-  endorsers = Frozen.of(@endorsers.map(name => office_id_of(name, ids, office_count)))
+  sender = endorser_id(@sender, ids, office_count)
+  to = @to.map(name => recipient_id(name, ids))
+  endorsers = Frozen.of(@endorsers.map(name => endorser_id(name, ids, office_count)))
   announcement = Announcement { sender, batch: Frozen.of(@comments) }
   Move { round: @round, to, chain: Chain { announcement, endorsers }, is_late: @late }
-}
-
-fn id_of(name: Str, ids: Map<Text, PartyId>) -> PartyId {
-  ids.get(name) else fail Invalid.unknown_recipient(name)
-}
-
-fn office_id_of(name: Str, ids: Map<Text, PartyId>, office_count: Size) -> OfficeId {
-  id = ids.get(name) else fail Invalid.unknown_office(name)
-  if id >= office_count { fail Invalid.observer_as_office(name) }
-
-  id
 }

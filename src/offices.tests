@@ -1,14 +1,4 @@
-import ./testing/fixtures { announcement, batch, chain }
-
-// Offices 1, 2 and 3 have endorsed each of four batches as office 1's.
-fn new_registry() -> Registry {
-  var registry = Registry.new()
-  for comment in ["a", "b", "c", "d"] {
-    for office in 1..=3 { registry.endorse(office, announcement(1, comment)) }
-  }
-
-  registry
-}
+import ./testing/fixtures { announcement, batch, chain, registry_of_four }
 
 fn office_in_round(round: Int, edit registry: Registry) -> Office {
   var office = Office.new(0, batch("own"))
@@ -26,7 +16,7 @@ test "an office announces its batch once, in the first round" {
 }
 
 test "a new batch is endorsed and relayed once, however often it arrives" {
-  var registry = new_registry(), office = office_in_round(1, edit registry)
+  var registry = registry_of_four(), office = office_in_round(1, edit registry)
   expect office.receive(chain(1, "a", [1]), registry) == :accepted
   expect office.receive(chain(1, "a", [1]), registry) == :ignored
   expect office.start_round(edit registry) == [chain(1, "a", [1, 0])]
@@ -38,14 +28,14 @@ test "a new batch is endorsed and relayed once, however often it arrives" {
 }
 
 test "a batch that comes too late is refused, until it has enough endorsers" {
-  var registry = new_registry(), office = office_in_round(3, edit registry)
+  var registry = registry_of_four(), office = office_in_round(3, edit registry)
   expect office.receive(chain(1, "a", [1, 2]), registry) == :refused(:too_short)
   expect office.ledger.entry(1) == :silent
   expect office.receive(chain(1, "a", [1, 2, 3]), registry) == :accepted
 }
 
 test "a second and a third batch mark their sender and are relayed, and a fourth after them isn't" {
-  var registry = new_registry(), office = office_in_round(1, edit registry)
+  var registry = registry_of_four(), office = office_in_round(1, edit registry)
   expect office.receive(chain(1, "a", [1]), registry) == :accepted
   expect office.receive(chain(1, "b", [1]), registry) == :accepted
   expect office.ledger.entry(1) == :faulty(batch("a"), batch("b"), has_more: false)
@@ -59,7 +49,7 @@ test "a second and a third batch mark their sender and are relayed, and a fourth
 }
 
 test "a forged second batch doesn't mark its sender" {
-  var registry = new_registry(), office = office_in_round(1, edit registry)
+  var registry = registry_of_four(), office = office_in_round(1, edit registry)
   expect office.receive(chain(1, "a", [1]), registry) == :accepted
   expect office.receive(chain(1, "e", [1]), registry) == :refused(:forged)
   expect office.ledger.entry(1) == :batch(batch("a"))
@@ -67,7 +57,7 @@ test "a forged second batch doesn't mark its sender" {
 
 test "a fourth batch is relayed if it comes before either of the first two" {
   (held, fourth) = each(("a", "b"), ("b", "a"))
-  var registry = new_registry(), office = office_in_round(1, edit registry)
+  var registry = registry_of_four(), office = office_in_round(1, edit registry)
   for comment in ["d", "c", held] { _ = office.receive(chain(1, comment, [1]), registry) }
   _ = office.start_round(edit registry)
 
@@ -78,7 +68,7 @@ test "a fourth batch is relayed if it comes before either of the first two" {
 }
 
 test "a bad chain from a faulty sender is ignored, even if its batch would come first" {
-  var registry = new_registry(), office = office_in_round(2, edit registry)
+  var registry = registry_of_four(), office = office_in_round(2, edit registry)
   for comment in ["b", "c"] { _ = office.receive(chain(1, comment, [1, 2]), registry) }
   has_more = each(false, true)
   if has_more { _ = office.receive(chain(1, "d", [1, 2]), registry) }
@@ -95,7 +85,7 @@ test "a bad chain from a faulty sender is ignored, even if its batch would come 
 }
 
 test "a batch that's dropped before the next round is neither endorsed nor relayed" {
-  var registry = new_registry(), office = office_in_round(1, edit registry)
+  var registry = registry_of_four(), office = office_in_round(1, edit registry)
   for comment in ["d", "c", "b", "a"] {
     expect office.receive(chain(1, comment, [1]), registry) == :accepted
   }

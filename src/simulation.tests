@@ -1,5 +1,5 @@
 import ./testing/cities { Draft }
-import ./testing/fixtures { batch, batch_of, chain }
+import ./testing/fixtures { batch, batch_of, chain, chain_of }
 import ./testing/textbook { model }
 
 fn honest(comment: Str) -> Role { :honest(batch(comment)) }
@@ -9,50 +9,61 @@ fn faulty(first: Str, second: Str, has_more: Bool = false) -> Entry {
   :faulty(batch(first), batch(second), has_more)
 }
 
-// Offices 0 and 1 are honest, and 2, 3 and 4 collude. Returns the two honest lists.
-fn outnumbered(moves: [Move], rounds: Size = 4) -> List<ClosingList> {
-  var network = Network.new(30, 4, seed: each(0..3))
+// Offices 0 and 1 are honest, and 2, 3 and 4 collude. Any observers are 5 and 6.
+fn outnumbered(moves: [Move], observer_count: Size = 0, rounds: Size = 4) -> Plan {
   roles: List<Role> = [honest("a"), honest("b"), :colluder, :colluder, :colluder]
-  run(Plan { roles, rounds, moves }, edit network).lists.filter_map(list => list)
+  Plan { roles, observer_count, rounds, moves }
 }
 
-// The list of an `outnumbered` run in which only office 2 may have announced anything.
+// The honest offices' and observers' lists, on each of a few lossy networks.
+fn kept_lists(plan: Plan) -> List<ClosingList> {
+  var network = Network.new(30, 4, seed: each(0..3))
+  run(plan, edit network).lists.filter_map(list => list)
+}
+
+// A list of the outnumbered city, if only office 2 may have announced anything.
 fn list_with(entry: Entry) -> ClosingList { [listed("a"), listed("b"), entry, :silent, :silent] }
 
-fn both_with(entry: Entry) -> List<ClosingList> { [list_with(entry), list_with(entry)] }
-
-test "silent colluders don't stop the honest offices" {
-  expect outnumbered([]) == both_with(:silent)
+// Plays the outnumbered city, expects every party to have the same such list, and returns its entry
+// for office 2.
+fn agreed_entry(moves: [Move], observer_count: Size = 0) -> Entry {
+  lists = kept_lists(outnumbered(moves, observer_count))
+  entry = lists[0][2]
+  expect lists == List.filled(2 + observer_count, list_with(entry))
+  entry
 }
 
+// Offices alone
+
+test "silent colluders don't stop the honest offices" { expect agreed_entry([]) == :silent }
+
 test "a sender who tells two offices different things is faulty in both lists" {
-  expect outnumbered([
+  moves = [
     Move { round: 1, to: [0], chain: chain(2, "x", [2]) },
     Move { round: 1, to: [1], chain: chain(2, "y", [2]) },
-  ]) == both_with(faulty("x", "y"))
+  ]
+  expect agreed_entry(moves) == faulty("x", "y")
 }
 
 // Office 2 announces these comments to one office, in the first round.
 fn announce(comments: [Str], to: OfficeId) -> Move {
-  announcement = Announcement { sender: 2, batch: batch_of(comments) }
-  Move { round: 1, to: [to], chain: Chain { announcement, endorsers: Frozen.of([2]) } }
+  Move { round: 1, to: [to], chain: chain_of(2, comments, [2]) }
 }
 
 test "two batches are the same only if they have the same comments in the same order" {
   first = announce(["y", "x"], to: 0)
-  expect outnumbered([first, announce(["y", "x"], to: 1)])
-    == both_with(:batch(batch_of(["y", "x"])))
+  expect agreed_entry([first, announce(["y", "x"], to: 1)]) == :batch(batch_of(["y", "x"]))
 
   earlier: List<List<Str>> = [["x", "y"], ["y"], ["y", "X"], []]
   for other in earlier {
-    expect outnumbered([first, announce(other, to: 1)])
-      == both_with(:faulty(batch_of(other), batch_of(["y", "x"]), has_more: false))
+    expect agreed_entry([first, announce(other, to: 1)])
+      == :faulty(batch_of(other), batch_of(["y", "x"]), has_more: false)
   }
 
   later: List<List<Str>> = [["y", "x", "x"], ["yx"]]
   for other in later {
-    expect outnumbered([first, announce(other, to: 1)])
-      == both_with(:faulty(batch_of(["y", "x"]), batch_of(other), has_more: false))
+    expect agreed_entry([first, announce(other, to: 1)])
+      == :faulty(batch_of(["y", "x"]), batch_of(other), has_more: false)
   }
 }
 
@@ -82,58 +93,54 @@ test "a faulty sender's batches are ordered by code point, and not as they're pr
   ]
   at = each(1..ascending.size)
   first = ascending[each(0..at)]
-  expect outnumbered([announce(first, to: 0), announce(ascending[at], to: 1)])
-    == both_with(:faulty(batch_of(first), batch_of(ascending[at]), has_more: false))
+  expect agreed_entry([announce(first, to: 0), announce(ascending[at], to: 1)])
+    == :faulty(batch_of(first), batch_of(ascending[at]), has_more: false)
 }
 
 test "a batch revealed to one office at the last moment reaches the other" {
   reveal_late = Move { round: 3, to: [0], chain: chain(2, "x", [2, 3, 4]) }
-  expect outnumbered([reveal_late]) == both_with(listed("x"))
+  expect agreed_entry([reveal_late]) == listed("x")
 
   // This is why there have to be more rounds than colluders.
-  expect outnumbered([reveal_late], rounds: 3) == [list_with(listed("x")), list_with(:silent)]
+  expect kept_lists(outnumbered([reveal_late], rounds: 3))
+    == [list_with(listed("x")), list_with(:silent)]
 }
 
 test "a second batch revealed at the last moment makes its sender faulty in both lists" {
-  expect outnumbered([
+  moves = [
     Move { round: 1, to: [0, 1], chain: chain(2, "x", [2]) },
     Move { round: 3, to: [1], chain: chain(2, "y", [2, 3, 4]) },
-  ]) == both_with(faulty("x", "y"))
+  ]
+  expect agreed_entry(moves) == faulty("x", "y")
 }
 
 test "the colluders can't make a new chain that's good in the last round" {
   for last_name in 0..=5 {
     move = Move { round: 4, to: [0], chain: chain(2, "x", [2, 3, 4, last_name]) }
-    expect outnumbered([move]) == both_with(:silent)
+    expect agreed_entry([move]) == :silent
   }
 }
 
 test "an honest office can't be framed, even with a batch that it endorsed for another" {
   move = Move { round: 3, to: [0, 1], chain: chain(0, each("x", "b"), [0, 2, 3, 4]) }
-  expect outnumbered([move]) == both_with(:silent)
+  expect agreed_entry([move]) == :silent
 }
 
-// The same city as `outnumbered`, with the observers 5 and 6. Returns the four honest lists.
-fn observed(moves: [Move]) -> List<ClosingList> {
-  var network = Network.new(30, 4, seed: each(0..3))
-  roles: List<Role> = [honest("a"), honest("b"), :colluder, :colluder, :colluder]
-  plan = Plan { roles, observer_count: 2, rounds: 4, moves }
-  run(plan, edit network).lists.filter_map(list => list)
-}
-
-fn all_with(entry: Entry) -> List<ClosingList> { List.filled(4, list_with(entry)) }
+// With observers
 
 test "a batch that reaches only an observer counts for everyone, if it's in time" {
   whispered = chain(2, "x", [2, 3, 4])
-  expect observed([Move { round: each(1..=3), to: [5], chain: whispered }]) == all_with(listed("x"))
-  expect observed([Move { round: 4, to: [5], chain: whispered }]) == all_with(:silent)
+  expect agreed_entry([Move { round: each(1..=3), to: [5], chain: whispered }], observer_count: 2)
+    == listed("x")
+  expect agreed_entry([Move { round: 4, to: [5], chain: whispered }], observer_count: 2) == :silent
 }
 
 test "a second batch that reaches only an observer makes its sender faulty in every list" {
-  expect observed([
+  moves = [
     Move { round: 1, to: [each(0, 5, 6)], chain: chain(2, "x", [2]) },
     Move { round: 3, to: [6], chain: chain(2, "y", [2, 3, 4]) },
-  ]) == all_with(faulty("x", "y"))
+  ]
+  expect agreed_entry(moves, observer_count: 2) == faulty("x", "y")
 }
 
 test "every list has the same two batches when each party is told a different pair" {
@@ -144,7 +151,7 @@ test "every list has the same two batches when each party is told a different pa
     chain: chain(2, comment, [2]),
   }))
 
-  expect observed(moves) == all_with(faulty("a", "b", has_more: true))
+  expect agreed_entry(moves, observer_count: 2) == faulty("a", "b", has_more: true)
 }
 
 test "a third batch counts in every list if it's in time, and otherwise in none" {
@@ -156,21 +163,21 @@ test "a third batch counts in every list if it's in time, and otherwise in none"
     (PartyId(5), true, 2),
   )
   round = each(1..=4)
-  expect observed([
+  moves = [
     Move { round: 1, to: [0, 1], chain: chain(2, "y", [2]) },
     Move { round: 1, to: [0, 1], chain: chain(2, "z", [2]) },
     Move { round, to: [to], chain: chain(2, third, [2, 3, 4]), is_late },
-  ])
-    == all_with(
-      if round <= last_chance { faulty(first, second, has_more: true) } else { faulty("y", "z") }
-    )
+  ]
+  expect agreed_entry(moves, observer_count: 2)
+    == if round <= last_chance { faulty(first, second, has_more: true) } else { faulty("y", "z") }
 }
 
 test "a late move counts with an office as usual, and with an observer only a round earlier" {
   (to, last_chance) = each((PartyId(0), 3), (PartyId(5), 2))
   round = each(1..=4)
   move = Move { round, to: [to], chain: chain(2, "x", [2, 3, 4]), is_late: true }
-  expect observed([move]) == all_with(if round <= last_chance { listed("x") } else { :silent })
+  expect agreed_entry([move], observer_count: 2)
+    == if round <= last_chance { listed("x") } else { :silent }
 }
 
 test "what an observer accepts late shares a packet with the next round's news, and goes first" {
@@ -202,8 +209,10 @@ test "a late move arrives after what the observers pass on, whatever the network
 }
 
 test "an observer's name is no endorsement" {
-  expect observed([Move { round: 4, to: [0, 6], chain: chain(2, "x", [2, 3, 4, 5]) }])
-    == all_with(:silent)
+  expect agreed_entry(
+    [Move { round: 4, to: [0, 6], chain: chain(2, "x", [2, 3, 4, 5]) }],
+    observer_count: 2,
+  ) == :silent
 }
 
 test "an observer sends every office one packet in a round, and other observers none" {
@@ -214,6 +223,16 @@ test "an observer sends every office one packet in a round, and other observers 
   // Two offices send to four others in two rounds, and two observers to three offices in one.
   expect lossy.traffic == network.Traffic { packets: 22, retries: 44 }
 }
+
+// Generated plans, against the textbook protocol
+//
+// Three types draw moves, and each reaches something that the others don't.
+// - Sketch makes plans that no scenario file could give, with too few rounds or no honest office.
+//   Its chains name honest offices freely, and often start with someone other than their sender.
+// - Draft, in testing/cities.tests, makes only cities that a file can give, so the tests of reading
+//   and printing use it too. They have one to nine offices, and batches that are nearly alike.
+// - Reveal gives all its moves one sender and draws from many batches, so that parties often hold
+//   three and drop one. The other two spread a few batches over many senders.
 
 // With five offices and three batches, generated moves often build on each other.
 type Id = Int where 0 <= it < 5
@@ -296,18 +315,11 @@ test "a sender of many batches has the textbook protocol's entry, in every list"
   moves = reveals.map(told => Move {
     round: told.round,
     to: [told.to],
-    chain: Chain {
-      announcement: Announcement {
-        sender: 2,
-        batch: batch_of(told.comments.map(word => word.name)),
-      },
-      endorsers: Frozen.of(colluders[..told.length]),
-    },
+    chain: chain_of(2, told.comments.map(word => word.name), colluders[..told.length]),
     is_late: told.is_late,
   })
 
-  roles: List<Role> = [honest("a"), honest("b"), :colluder, :colluder, :colluder]
-  plan = Plan { roles, observer_count: 2, rounds: 4, moves }
+  plan = outnumbered(moves, observer_count: 2)
   var lossy = Network.new(loss, 3, seed)
   lists = run(plan, edit lossy).lists
   expect lists == model(plan)

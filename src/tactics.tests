@@ -1,5 +1,5 @@
 import ./chains { Flaw }
-import ./testing/fixtures { batch, batch_of, chain }
+import ./testing/fixtures { batch, batch_of, chain, chain_of }
 import ./ledgers { Entry }
 import ./network { Network }
 import ./simulation { Outcome, Plan }
@@ -41,22 +41,16 @@ test "the last moment is the last round in which the colluders have enough endor
 }
 
 test "each other tactic makes exactly these moves" {
-  second = Announcement { sender: 2, batch: batch_of(["x", "(second version)"]) }
+  second: List<Str> = ["x", "(second version)"]
   announce = Move { round: 1, to: [1, 3], chain: chain(2, "x", [2]) }
   expect Tactic.silent.moves(2, batch("x"), roles()).is_empty()
   expect Tactic.selfish.moves(2, batch("x"), roles()) == [announce]
   expect Tactic.two_faced.moves(2, batch("x"), roles()) == [
     Move { round: 1, to: [1], chain: chain(2, "x", [2]) },
-    Move { round: 1, to: [3], chain: Chain { announcement: second, endorsers: Frozen.of([2]) } },
+    Move { round: 1, to: [3], chain: chain_of(2, second, [2]) },
   ]
-  expect Tactic.double_cross.moves(2, batch("x"), roles()) == [
-    announce,
-    Move {
-      round: 3,
-      to: [1],
-      chain: Chain { announcement: second, endorsers: Frozen.of([2, 0, 4]) },
-    },
-  ]
+  expect Tactic.double_cross.moves(2, batch("x"), roles())
+    == [announce, Move { round: 3, to: [1], chain: chain_of(2, second, [2, 0, 4]) }]
   expect Tactic.too_late.moves(2, batch("x"), roles()) == [
     Move { round: 4, to: [1], chain: chain(2, "x", [2, 0, 4]) },
     Move { round: 4, to: [1], chain: chain(2, "x", [2, 0, 4, 2]) },

@@ -1,6 +1,5 @@
 #!/usr/bin/env python3
-# Runs 300 offices, 280 of them colluding, through the built program, and checks every list.
-# It does so without observers, and then with them. Then one sender floods a city with batches.
+# Runs large cities through the built program, and checks every list.
 import json
 import os
 import subprocess
@@ -27,7 +26,8 @@ def run(scenario, *options):
     return subprocess.run(command, input=source, stdout=subprocess.PIPE, text=True, check=True).stdout
 
 
-def check(tactics, observers, expected_heading):
+def check_large_city(tactics, observers, expected_heading):
+    """Plays 300 offices, 280 of which collude and take the tactics in turn."""
     offices, entries = [], []
     for number in range(OFFICES):
         comments = [f"comment {i} of office {number}" for i in range(20)]
@@ -59,23 +59,29 @@ def check(tactics, observers, expected_heading):
     assert run(scenario, "--list", last) == lists[-1] + "\n", last
 
 
-check(TACTICS, [], "300 offices, 280 colluders, 281 rounds")
-check(
+def check_flood_of_batches():
+    """Tells each party 500 batches that nobody else is told. They all have to show the same two."""
+    honest, observers = [f"office{number}" for number in range(100)], ["clerk", "press"]
+    parties = honest + observers
+    moves = [
+        {"round": 1, "to": [to], "sender": "c", "comments": [f"{number:05}"], "endorsers": ["c"]}
+        for number, to in enumerate(parties * 500)
+    ]
+    offices = [{"name": name} for name in honest] + [{"name": "c", "tactic": "silent"}]
+    scenario = {"offices": offices, "observers": observers, "moves": moves[::-1]}
+    _, *lists, _ = run(scenario).split("\n\n")
+
+    entries = [f"  {name}: 0 comments" for name in honest]
+    entries += ["  c: FAULTY, announced more than two batches"]
+    entries += ["    not counted: 1 comment", '      "00000"', "    not counted: 1 comment", '      "00001"']
+    entries += ["    first difference: character 5 of comment 1 (U+0030 against U+0031)"]
+    assert [text.split("\n")[1:] for text in lists] == [entries] * len(parties)
+
+
+check_large_city(TACTICS, [], "300 offices, 280 colluders, 281 rounds")
+check_large_city(
     TACTICS + WHISPERS,
     [f"observer{number}" for number in range(30)],
     "300 offices, 280 colluders, 281 rounds, 30 observers",
 )
-
-# Each party is told 500 batches that nobody else is, and they all have to show the same two.
-honest, observers = [f"office{number}" for number in range(100)], ["clerk", "press"]
-parties = honest + observers
-moves = [
-    {"round": 1, "to": [to], "sender": "c", "comments": [f"{number:05}"], "endorsers": ["c"]}
-    for number, to in enumerate(parties * 500)
-]
-offices = [{"name": name} for name in honest] + [{"name": "c", "tactic": "silent"}]
-_, *lists, _ = run({"offices": offices, "observers": observers, "moves": moves[::-1]}).split("\n\n")
-entries = [f"  {name}: 0 comments" for name in honest] + ["  c: FAULTY, announced more than two batches"]
-entries += ["    not counted: 1 comment", '      "00000"', "    not counted: 1 comment", '      "00001"']
-entries += ["    first difference: character 5 of comment 1 (U+0030 against U+0031)"]
-assert [text.split("\n")[1:] for text in lists] == [entries] * len(parties)
+check_flood_of_batches()

@@ -20,7 +20,7 @@ pub data Event { round: Size, party: PartyId, chain: Chain, flaw: Flaw? }
 pub data Outcome { lists: List<ClosingList?>, events: List<Event> }
 
 // Plays the plan's rounds. The claims hold whatever the moves are and whatever the network does,
-// and promises.stet spells each of them out.
+// and simulation/promises.stet spells each of them out.
 pub fn run(plan: Plan, edit network: Network) -> Outcome {
   // The main promise, and the only one that `main` uses. The lists are identical, with every honest
   // office's batch and the entry that each colluder's moves earn.
@@ -32,7 +32,7 @@ pub fn run(plan: Plan, edit network: Network) -> Outcome {
 
   // These two promises are about how the lists came to be, which `calls_for` leaves open.
   claim are_events_justified(plan, result.events)
-  claim has_what_was_accepted(plan, result)
+  claim has_what_was_accepted(plan, result.lists, result.events)
 
   // Two harms never happen. Both of these follow from what `calls_for` says is due to each sender,
   // though the first holds for any plan. They're worded apart from it, to catch a slip in it.

@@ -265,7 +265,6 @@ proof fn observer_news_has_spread(city: City, at: Size) {
       has_honest_endorser(city, chain)
     } else if city.roles.find_where(role => role is :honest(_)) is some(id)
         and city.offices[id] is some(office) {
-      prove observer.has_passed_on(said)
       office_news_has_spread(city, id)
       informs_all(city, office.ledger, said)
     }
@@ -297,8 +296,8 @@ proof fn all_agree(city: City) {
     }
   } by {
     if city.ledger(a) is some(one) and city.ledger(b) is some(other) {
-      news_has_spread(city, a)
-      news_has_spread(city, b)
+      news_has_spread(city, a)  // So `other` is informed of all that `one` holds.
+      news_has_spread(city, b)  // The same goes the other way.
       ledgers.entries_match(one, other, sender)
     }
   }
@@ -459,16 +458,9 @@ proof fn lists_are_right(city: City, plan: Plan, lists: [ClosingList?]) {
     honest_batches_are_listed(city)
   }
 
-  claim if plan.can_agree() { are_identical(lists) } by {
-    all_agree(city)
-    prove every one in 0..lists.size {
-      every other in 0..lists.size {
-        lists[one] is none or lists[other] is none or lists[one] == lists[other]
-      }
-    }
-  }
+  claim if plan.can_agree() { are_identical(lists) } by { all_agree(city) }
 
-  claim has_what_was_accepted(plan, Outcome { lists, events: city.events }) by {
+  claim has_what_was_accepted(plan, lists, city.events) by {
     prove every id in 0..lists.size {
       every sender in 0..plan.office_count() {
         if lists[id] is some(list) {

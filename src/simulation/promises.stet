@@ -70,9 +70,9 @@ spec fn are_events_justified(plan: Plan, events: [Event]) -> Bool {
 }
 
 // Whether each entry is what's due for the batches that the list's owner accepted.
-spec fn has_what_was_accepted(plan: Plan, outcome: Outcome) -> Bool {
-  every_entry(outcome.lists, (owner, sender, entry) => {
-    is_due(entry, sender, said => knew(plan.roles, outcome.events, owner, said, plan.rounds))
+spec fn has_what_was_accepted(plan: Plan, lists: [ClosingList?], events: [Event]) -> Bool {
+  every_entry(lists, (owner, sender, entry) => {
+    is_due(entry, sender, said => knew(plan.roles, events, owner, said, plan.rounds))
   })
 }
 
